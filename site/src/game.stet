@@ -1,0 +1,79 @@
+// A game is ten towers, and the answers that have been locked so far.
+import json { Json }
+import ./timing { Cable }
+import ./tower { Tower, tower_count, weight_room }
+
+pub type Game {
+  pub readonly towers: List<Tower>,
+  // The locked cables, in the towers' order.
+  pub readonly cables: List<Cable>,
+  // How many towers the player has left behind, which is also the index of the one in play.
+  pub readonly at: Int,
+}
+  claim @towers.size == tower_count
+  // No tower is left behind without an answer, and none is answered ahead of its turn.
+  claim 0 <= @at <= @cables.size <= min(@at + 1, tower_count)
+  claim every i in 0..@cables.size { @cables[i] + weight_room <= @towers[i].shaft }
+  // A locked answer is never changed or taken back.
+  claim every method {
+    @towers == old @towers
+      and @cables.size >= old @cables.size
+      and every i in 0..old @cables.size { @cables[i] == old @cables[i] }
+  }
+
+pub Game is Json
+
+// A cable that has been locked for a tower. Only this file can make one, and nothing can set a
+// pendulum swinging without one, so no answer can be tried out first.
+pub type Answer { pub readonly tower: Tower, pub readonly cable: Cable }
+
+pub type Stage = open(Tower) | locked(Answer) | over
+
+pub fn Game.new(seed: Int) -> Game {
+  claim result.at == 0 and result.cables.is_empty()
+
+  Game { towers: tower.invent_skyline(seed), cables: [], at: 0 }
+}
+
+pub fn Game.stage(self) -> Stage {
+  claim match result {
+    :open(current) => @cables.size == @at and current == @towers[@at]
+    :locked(answer) => @cables.size == @at + 1 and answer == @answers()[@at]
+    :over => @at == tower_count
+  }
+
+  current = @towers.get(@at) else return :over
+  cable = @cables.get(@at) else return :open(current)
+  :locked(Answer { tower: current, cable })
+}
+
+pub fn Game.answers(self) -> List<Answer> {
+  claim result.size == @cables.size
+  claim every i in 0..result.size {
+    result[i].tower == @towers[i] and result[i].cable == @cables[i]
+  }
+
+  List.filled_by(@cables.size, i => Answer { tower: @towers[i], cable: @cables[i] })
+}
+
+// This and `leave` are told which tower the player was looking at, and do nothing if the game has
+// moved on since, as it may have in another tab.
+pub fn Game.lock(edit self, index: Int, cable: Cable) {
+  spec is_open = index == old @at == old @cables.size and index < tower_count
+  claim if is_open and cable + weight_room <= @towers[index].shaft {
+    @cables == old @cables + [cable] and @at == old @at
+  } else {
+    identical(self, old self)
+  }
+
+  if index != @at { return }
+  :open(current) = @stage() else return
+  if cable <= current.longest_cable() { @cables.push(cable) }
+}
+
+pub fn Game.leave(edit self, index: Int) {
+  claim @cables == old @cables
+  claim @at == if index == old @at and index < @cables.size { index + 1 } else { old @at }
+
+  if index == @at and @stage() is :locked(_) { @at += 1 }
+}
