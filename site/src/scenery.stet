@@ -1,0 +1,49 @@
+// The stormy city that the towers stand in.
+import random
+
+const city_width = 1600.0
+const city_height = 300.0
+
+data Blocks { walls: Text, windows: Text }
+
+const far_blocks = invent_blocks(3, tallest: 280.0)
+const near_blocks = invent_blocks(8, tallest: 170.0)
+
+fn invent_blocks(seed: Int, tallest: F64) -> Blocks {
+  var rng = random.new(seed), walls = "", windows = "", left = 0
+  while F64(left) < city_width {
+    width = 30 + 10 * rng.below(4)
+    top = (city_height - tallest * (0.35 + 0.65 * rng.float())).to_int_clamped()
+    walls.add("M{left} 300V{top}h{width}V300Z")
+    if rng.chance(0.3) { walls.add("M{left + 12} {top}v-16h2v16Z") }
+    for _ in 0..width / 4 {
+      windows.add(
+        "M{left + 5 + 8 * rng.below(width / 8 - 1)} {top + 8 + 10 * rng.below(14)}h3v4h-3Z"
+      )
+    }
+
+    left += width
+  }
+
+  Blocks { walls, windows }
+}
+
+// Its children stand side by side in front of the city.
+pub view Scenery(children: view()) {
+  <div class="scenery">
+    <div class="clouds"></div>
+    <svg
+      class="city"
+      viewBox="0 0 {city_width} {city_height}"
+      preserveAspectRatio="xMidYMax slice"
+      aria-hidden="true"
+    >
+      <path class="far" d={far_blocks.walls}/>
+      <path class="far-windows" d={far_blocks.windows}/>
+      <path class="near" d={near_blocks.walls}/>
+      <path class="near-windows" d={near_blocks.windows}/>
+    </svg>
+    <div class="rain"></div>
+    <div class="panes">children()</div>
+  </div>
+}
