@@ -1,24 +1,29 @@
-import ./building { Building }
-import ./pose { Pose }
-import ./scenery { Scenery }
-import ./stopwatch { stopwatch }
-import ./tower
-
-const towers = tower_list()
-fn tower_list() -> List<tower.Tower> { tower.invent_skyline(7) }
+// The page's frame, and which screen goes with each stage of the game.
+import ./game { Game }
+import ./session
+import ./tuning { Tuning }
+import ./welcome { Welcome }
 
 view Page() {
-  live clock = stopwatch()
+  <div class="app dark">
+    <header>
+      <h1>"Match the Tower’s Sway"</h1>
+    </header>
+    <main>
+      if session.current is some(played) { <Playing game={played}/> } else { <Welcome/> }
+    </main>
+  </div>
+}
 
-  <main class="dark">
-    <Scenery>
-      for i, shown in towers key i {
-        <Building
-          tower={shown}
-          pose={Pose.rocking(shown, @clock.seconds)}
-          label={shown.design.title}
-        />
-      }
-    </Scenery>
-  </main>
+view Playing(game: Game) {
+  match game.stage() {
+    :open(tower) => <Tuning
+      key={tower}
+      tower={tower}
+      index={game.at}
+      on.lock={session.lock(game.at, value)}
+    />
+    :locked(_) => <p>"Locked"</p>
+    :over => <p>"Over"</p>
+  }
 }

@@ -1,6 +1,9 @@
 import test_tabs { css, open_tab }
 
-test "the ten designs are drawn" with test_tabs {
+with test_tabs
+
+test "Start leads to the first of ten towers" {
   tab = open_tab("/")
-  expect tab.count(css(".building")) == 10
+  tab.click("Start")
+  expect tab.is_visible("Tower 1 of 10") and tab.is_visible("Feel its rhythm")
 }

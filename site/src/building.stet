@@ -36,8 +36,13 @@ pub view Building(tower: Tower, pose: Pose, label: Str, has_pendulum: Bool = tru
       <g transform="skewX({(-1.7 * @lean / @height).to_degrees().to_fixed(2)})">
         <path class="crown" d={@crown.0}/>
         <circle class="beacon" cy={-@crown.1} r="2.6"/>
-        if has_pendulum { <Peephole angle={pose.frame.angle}/> }
       </g>
+      if has_pendulum {
+        // It stays upright, or a clamped weight would seem to swing as the tower leans.
+        <g transform="translate({(-44.0 * @lean / @height).to_fixed(2)} 0)">
+          <Peephole angle={pose.frame.angle}/>
+        </g>
+      }
     </g>
   </svg>
 }

@@ -1,0 +1,127 @@
+// The screen for a tower that has no answer yet. The player watches it, and then pays out cable.
+import icons { Icon }
+import ./building { Building }
+import ./controls { StepButton, TowerHeading }
+import ./pose { Pose, watch_seconds }
+import ./scenery { Scenery }
+import ./shaft { Clamps, Shaft, Weight, Winch }
+import ./stopwatch { stopwatch }
+import ./timing { Cable, meters_text, shortest_cable }
+import ./tower { Tower }
+
+pub view Tuning(tower: Tower, index: Int, on.lock: Cable) {
+  var is_watching = true
+  var is_dragging = false
+
+  // This is none until the player has touched the winch, so that a stray press can't lock a guess
+  // that they never made.
+  var chosen: Cable? = none
+
+  live clock = stopwatch(@is_watching)
+  live cable = @chosen else shortest_cable
+  live pose = if @is_watching { Pose.watched(tower, @clock.seconds) } else { Pose.at_rest() }
+
+  task end_watch {
+    run while @is_watching and @clock.seconds >= watch_seconds
+
+    @is_watching = false
+  }
+
+  fn watch_again() {
+    @clock.reset()
+    @is_dragging = false
+    @is_watching = true
+  }
+
+  fn pay_out(length: Int) { @chosen = tower.fit(length) }
+
+  // Taking hold of the weight says that the player has seen enough.
+  fn grab(event: PointerEvent) {
+    if event.button != 0 { return }
+    @is_watching = false
+    @is_dragging = true
+    pay_out(shaft.length_at(event))
+  }
+
+  <div class="screen">
+    <Scenery>
+      <figure class="pane">
+        <figcaption>
+          if @is_watching { "Swaying at true speed" } else { "A lull in the storm" }
+        </figcaption>
+        <Building tower={tower} pose={@pose} label={tower.design.title}/>
+      </figure>
+      <figure class="pane cutaway">
+        <figcaption>"The shaft, in meters"</figcaption>
+        <Shaft
+          tower={tower}
+          label="The weight, clamped on {meters_text(@cable)} of cable"
+          class="draggable"
+          on.pointerdown={grab(event)}
+          on.pointermove={if @is_dragging { pay_out(shaft.length_at(event)) }}
+          on.pointerup={@is_dragging = false}
+          on.pointercancel={@is_dragging = false}
+        >
+          <Winch cable={@cable}/>
+          <Weight cable={@cable} pose={@pose}/>
+          <Clamps cable={@cable}/>
+        </Shaft>
+      </figure>
+    </Scenery>
+    <section class="panel">
+      <TowerHeading tower={tower} index={index}/>
+      if @is_watching {
+        <Watching seconds={@clock.seconds} on.done={@is_watching = false}/>
+      } else {
+        <WinchControls tower={tower} cable={@cable} on.pay_out={pay_out(value)}/>
+        <footer>
+          <StepButton disabled={@chosen is none} on.step={on.lock(@cable)}>
+            <Icon name={icons.lock}/>
+            "Lock the cable"
+          </StepButton>
+          <button class="ghost" on.click={watch_again()}>
+            <Icon name={icons.eye}/>"Watch again"
+          </button>
+        </footer>
+      }
+    </section>
+  </div>
+}
+
+view Watching(seconds: F64, on.done) {
+  <h3>"Feel its rhythm"</h3>
+  <p>"How long does it take to sway there and back? Count, hum or nod along."</p>
+  <progress aria-label="Time watched" max={watch_seconds} value={seconds}></progress>
+  <footer>
+    <StepButton autofocus on.step={on.done()}>"I’ve got it"</StepButton>
+  </footer>
+}
+
+view WinchControls(tower: Tower, cable: Cable, on.pay_out: Int) {
+  live length: Int = cable
+
+  <h3>"Pay out cable"</h3>
+  <p>"Drag the weight to the length that would swing in time with the tower."</p>
+  <div class="winch">
+    <button class="icon" aria-label="Shorter" on.click={on.pay_out(cable - 1)}>
+      <Icon name={icons.minus}/>
+    </button>
+    <span class="length">{meters_text(cable)}</span>
+    <button class="icon" aria-label="Longer" on.click={on.pay_out(cable + 1)}>
+      <Icon name={icons.plus}/>
+    </button>
+    <input
+      type="range"
+      aria-label="Cable length"
+      aria-valuetext={meters_text(cable)}
+      autofocus
+      min={shortest_cable}
+      max={tower.longest_cable()}
+      value={@length}
+      on.input={on.pay_out(value)}
+    />
+  </div>
+  <p class="hint">
+    "One clue: a grandfather clock’s 1 m pendulum takes 2 seconds, there and back."
+  </p>
+}

@@ -1,0 +1,67 @@
+import sim { always }
+import test_tabs { css, wait }
+import ./helpers { known_game, number_in, open_game, weight_is_still }
+
+with test_tabs
+
+test "the tower rocks at its true speed for twelve seconds, and then stands still" {
+  tab = open_game(known_game())
+  tab.set_frame_rate(50)
+
+  // A swing takes 3.8 s, so the roof is furthest left at 2.85 s, and furthest right at 4.75 s.
+  wait(2850ms)
+  expect number_in(tab, ".roof", "data-lean").is_near(-30.0, 0.5)
+  wait(950ms)
+  expect number_in(tab, ".roof", "data-lean").is_near(0.0, 5.0)
+  wait(950ms)
+  expect number_in(tab, ".roof", "data-lean").is_near(30.0, 0.5)
+  wait(7s)
+  expect tab.is_visible("Feel its rhythm")
+  wait(500ms)
+  expect tab.is_visible("Pay out cable") and number_in(tab, ".roof", "data-lean") == 0.0
+}
+
+test "the weight hangs still through watching, paying out and watching again" {
+  tab = open_game(known_game())
+  always(
+    () => weight_is_still(tab),
+    () => {
+      wait(13s)
+      tab.type("Cable length", "36")
+      wait(2s)
+      tab.click("Watch again")
+      wait(5s)
+      expect tab.is_visible("Feel its rhythm")
+      wait(8s)
+    },
+  )
+  expect tab.texts(css(".length")) == ["3.6 m"]
+}
+
+test "the winch must be touched before locking, and stops at both ends of the shaft" {
+  tab = open_game(known_game())
+  tab.click("I’ve got it")
+  expect tab.is_disabled("Lock the cable")
+  tab.click("Shorter")
+  expect tab.texts(css(".length")) == ["0.7 m"]
+  tab.click("Longer")
+  expect tab.texts(css(".length")) == ["0.8 m"] and not tab.is_disabled("Lock the cable")
+  tab.type("Cable length", "140")
+  tab.click("Longer")
+  expect tab.texts(css(".length")) == ["14.0 m"]
+  expect tab.attribute(css(".weight .cable"), "d") == "M 0 0 V 462.0"
+}
+
+test "the weight follows a drag down the ruler, until it's let go" {
+  (width, height) = each((1280, 800), (390, 800))
+  tab = open_game(known_game())
+  tab.resize(width, height)
+  hollow = tab.bounding_box(css(".hollow"))
+  tab.point_at(css(".hollow"), 20.0, hollow.height / 3.0)
+  tab.pointer_down()
+  expect tab.texts(css(".length")) == ["5.0 m"]
+  tab.point_at(css(".hollow"), 20.0, hollow.height * 0.6)
+  tab.pointer_up()
+  tab.point_at(css(".hollow"), 20.0, 10.0)
+  expect tab.texts(css(".length")) == ["9.0 m"]
+}

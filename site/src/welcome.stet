@@ -1,0 +1,54 @@
+// The first screen.
+import ./building { Building }
+import ./controls { StepButton }
+import ./pose { Pose }
+import ./scenery { Scenery }
+import ./session
+import ./stopwatch { stopwatch }
+import ./tower { Design, Tower }
+
+const skyline = [
+  example(:ziggurat, floors: 48, period: 24),
+  example(:pagoda, floors: 112, period: 62),
+  example(:blade, floors: 76, period: 39),
+]
+
+fn example(design: Design, floors: Int, period: Int) -> Tower {
+  Tower { ..tower.invent_skyline(0)[0], design, floors, period }
+}
+
+pub view Welcome() {
+  live clock = stopwatch()
+
+  <div class="screen welcome">
+    <Scenery>
+      for shown in skyline key shown.design {
+        <div class="pane">
+          <Building
+            tower={shown}
+            pose={Pose.rocking(shown, @clock.seconds)}
+            label="{shown.design.title}, swaying"
+          />
+        </div>
+      }
+    </Scenery>
+    <section class="panel">
+      <h2>"Every tower sways to its own beat."</h2>
+      <p>
+        "Hang a heavy pendulum inside that swings to the same beat, and it soaks up the storm. "
+        "Can you judge its length by eye?"
+      </p>
+      <ol class="steps">
+        <li><strong>"Watch"</strong>" a tower rock."</li>
+        <li><strong>"Pay out cable."</strong>" The weight won’t swing until you lock it."</li>
+        <li>
+          <strong>"Ride out the storm,"</strong>" and try to save the coffee on the top floor."
+        </li>
+      </ol>
+      <footer>
+        <StepButton autofocus on.step={session.start()}>"Start"</StepButton>
+        <small>"Ten towers, about six minutes"</small>
+      </footer>
+    </section>
+  </div>
+}
