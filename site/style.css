@@ -6,6 +6,7 @@
   --yours: #ffc454;
   --best: #6fe3c1;
   --bare: #ff8f85;
+  --gusts: #8fa3dd;
   --ink: #e9eefc;
   --soft-ink: #aab6dc;
   --night: #0a0f20;
@@ -49,10 +50,13 @@ main { display: grid; grid-template-columns: minmax(0, 1fr) }
   padding-top: 14px;
 }
 
-.pane > svg { grid-row: 2 }
+.pane > [role="img"] { grid-row: 2 }
 .pane figcaption { padding-bottom: 8px; font-size: 14px; font-weight: 600; text-align: center }
 .cutaway { max-width: 380px; padding-inline: 8px }
 .draggable { cursor: ns-resize; touch-action: none }
+
+.pane.bare figcaption { color: var(--bare) }
+.pane.damped figcaption { color: var(--yours) }
 
 /* The side panel */
 
@@ -79,6 +83,12 @@ main { display: grid; grid-template-columns: minmax(0, 1fr) }
 .eyebrow { color: var(--yours); font-size: 12px; font-weight: 700; letter-spacing: 0.1em; text-transform: uppercase }
 .facts { color: var(--soft-ink); font-size: 14px }
 .hint { padding-left: 12px; border-left: 2px solid var(--line); font-size: 14px }
+
+.legend { display: flex; flex-wrap: wrap; justify-content: center; gap: 2px 14px; color: var(--soft-ink); font-size: 13px }
+.legend span::before { content: ""; display: inline-block; width: 14px; margin: 0 5px 3px 0; border-top: 3px solid var(--key) }
+.key-gusts { --key: var(--gusts) }
+.key-bare { --key: var(--bare) }
+.key-yours { --key: var(--yours) }
 
 .welcome .panel { gap: 20px }
 .welcome h2 { font-size: 40px }

@@ -1,6 +1,7 @@
 // The page's frame, and which screen goes with each stage of the game.
 import ./game { Game }
 import ./session
+import ./storm { Storm }
 import ./tuning { Tuning }
 import ./welcome { Welcome }
 
@@ -23,7 +24,12 @@ view Playing(game: Game) {
       index={game.at}
       on.lock={session.lock(game.at, value)}
     />
-    :locked(_) => <p>"Locked"</p>
+    :locked(answer) => <Storm
+      key={answer}
+      answer={answer}
+      index={game.at}
+      on.leave={session.leave(game.at)}
+    />
     :over => <p>"Over"</p>
   }
 }

@@ -22,3 +22,12 @@ pub fn number_in(tab: BrowserTab, selector: Str, attribute: Str) -> F64 {
 pub fn weight_is_still(tab: BrowserTab) -> Bool {
   tab.attribute(css(".weight"), "transform") == "rotate(0.00)"
 }
+
+// Opens the known game's first tower, and locks this many tenths of a meter.
+pub fn lock_first_tower(cable: Int) -> BrowserTab {
+  tab = open_game(known_game())
+  tab.click("I’ve got it")
+  tab.type("Cable length", "{cable}")
+  tab.click("Lock the cable")
+  tab
+}

@@ -2,7 +2,9 @@
 // and only this file can make one.
 import math { pi, tau }
 import ./motion { Frame, slosh_per_jolt }
+import ./replay { Replay }
 import ./tower { Tower }
+import ./wind { Tick }
 
 // How long the player watches a tower, in seconds.
 pub const watch_seconds = 12.0
@@ -34,4 +36,13 @@ pub fn Pose.watched(tower: Tower, seconds: F64) -> Pose {
 
   fade = (min(seconds, watch_seconds - seconds) / fade_seconds).clamp(0.0, 1.0)
   Pose.rocking(tower, seconds, width: watched_sway * (1.0 - (pi * fade).cos()) / 2.0)
+}
+
+// The two towers at one tick of their storm.
+pub data Pair { bare: Pose, damped: Pose }
+
+pub fn in_storm(replay: Replay, tick: Tick) -> Pair {
+  claim identical(result.bare.frame.push, result.damped.frame.push)
+
+  Pair { bare: Pose { frame: replay.bare[tick] }, damped: Pose { frame: replay.damped[tick] } }
 }

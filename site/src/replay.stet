@@ -3,6 +3,7 @@ import ./game { Answer }
 import ./motion { Frame, is_blown_by, ride_out, typical_sway }
 import ./timing { Cable }
 import ./tower { Tower }
+import ./wind { Tick, storm_ticks, ticks_per_swing }
 
 pub type Replay {
   pub readonly answer: Answer,
@@ -24,6 +25,15 @@ pub fn Replay.new(answer: Answer) -> Replay {
 
 fn ride_with(tower: Tower, cable: Cable) -> List<Frame> {
   ride_out(tower.gusts, timing.meters_for(tower.seconds()) / timing.from_tenths(cable))
+}
+
+// A storm would take up to a minute and a half, so it's shown this many times faster.
+pub fn Replay.speed(self) -> Int { (@answer.tower.period + 6) / 13 }
+
+// How far the storm has got after it has been shown for this long, or none once it's over.
+pub fn Replay.tick_at(self, seconds: F64) -> Tick? {
+  swings = seconds * F64(@speed()) / @answer.tower.seconds()
+  Tick.of((swings * F64(ticks_per_swing)).to_int_clamped(0, storm_ticks))
 }
 
 // The share of the sway that a pendulum took away, which is negative if it made things worse.

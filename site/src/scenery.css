@@ -35,6 +35,9 @@
   animation: fall 0.7s linear infinite;
 }
 
+.gusting { position: absolute; inset: 0; width: 100%; height: 100% }
+.gusting path { fill: none; stroke: #dbe6ff; stroke-width: 2; stroke-linecap: round; vector-effect: non-scaling-stroke }
+
 @keyframes drift { to { translate: 900px 0 } }
 @keyframes fall { to { translate: 120px 240px } }
 

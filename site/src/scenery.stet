@@ -47,3 +47,19 @@ pub view Scenery(children: view()) {
     <div class="panes">children()</div>
   </div>
 }
+
+// Streaks of wind, which reach further and show more clearly as a gust pushes harder.
+pub view Gusting(push: F64) {
+  <svg
+    class="gusting"
+    viewBox="0 0 100 100"
+    preserveAspectRatio="none"
+    aria-hidden="true"
+    opacity={push.to_fixed(2)}
+  >
+    <path
+      transform="translate({(14.0 * push).to_fixed(1)} 0)"
+      d="M -4 22 q 12 -2 24 0 M -10 29 q 16 2 32 0 M 0 37 q 9 -1.5 18 0 M -8 45 q 14 2 27 0 M -2 54 q 8 -1.5 17 0"
+    />
+  </svg>
+}
