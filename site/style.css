@@ -55,6 +55,8 @@ main { display: grid; grid-template-columns: minmax(0, 1fr) }
 .cutaway { max-width: 380px; padding-inline: 8px }
 .draggable { cursor: ns-resize; touch-action: none }
 
+.yours { color: var(--yours) }
+.best { color: var(--best) }
 .pane.bare figcaption { color: var(--bare) }
 .pane.damped figcaption { color: var(--yours) }
 
@@ -74,6 +76,8 @@ main { display: grid; grid-template-columns: minmax(0, 1fr) }
 .panel > p { color: var(--soft-ink) }
 .panel progress { width: 100%; accent-color: var(--yours) }
 .panel footer { display: flex; flex-direction: column-reverse; gap: 8px; margin-top: auto; text-align: center }
+.panel footer:has(.ghost) { flex-direction: row-reverse; align-items: center }
+.panel footer:has(.ghost) .step { flex: 1 }
 .panel small { color: var(--soft-ink) }
 
 .step { height: 50px; border: 0; background: var(--yours); color: #241700; font-size: 17px; font-weight: 700 }
@@ -114,8 +118,6 @@ main { display: grid; grid-template-columns: minmax(0, 1fr) }
   .panel, .welcome .panel { gap: 8px; padding: 14px }
   .panel h2, .welcome h2 { font-size: 22px }
   .panel h3 { font-size: 16px }
-  .panel footer:has(.ghost) { flex-direction: row-reverse; align-items: center }
-  .panel footer:has(.ghost) .step { flex: 1 }
   .tower-heading { display: flex; align-items: baseline; justify-content: space-between; padding-bottom: 8px }
   .facts { display: none }
   .steps { gap: 2px }

@@ -1,8 +1,10 @@
 // Where everything that moves is, at one instant. The drawings get all their motion from a Pose,
 // and only this file can make one.
 import math { pi, tau }
-import ./motion { Frame, slosh_per_jolt }
+import ./game { Answer }
+import ./motion { Frame, slosh_per_jolt, typical_sway }
 import ./replay { Replay }
+import ./timing { Cable }
 import ./tower { Tower }
 import ./wind { Tick }
 
@@ -24,10 +26,7 @@ pub fn Pose.at_rest() -> Pose {
 pub fn Pose.rocking(tower: Tower, seconds: F64, width: F64 = watched_sway) -> Pose {
   claim result.frame.angle == 0.0
 
-  sway = width * (tau * seconds / tower.seconds()).sin()
-
-  // The mug is shown gently, since nothing spills until the storm.
-  Pose { frame: Frame { sway, slosh: sway * slosh_per_jolt / 2.0 } }
+  Pose { frame: Frame { sway: width * (tau * seconds / tower.seconds()).sin() } }
 }
 
 // The rocking swells and then dies away, so that it ends with the tower upright.
@@ -46,3 +45,33 @@ pub fn in_storm(replay: Replay, tick: Tick) -> Pair {
 
   Pair { bare: Pose { frame: replay.bare[tick] }, damped: Pose { frame: replay.damped[tick] } }
 }
+
+// After the storm, everything is let go together and keeps its own true time, so that the player
+// can see whether their pendulum stays in step. Each tower sways as widely as it typically did.
+pub fn afterward(replay: Replay, seconds: F64) -> Pair {
+  answer = replay.answer
+  beat = released(answer.tower.seconds(), seconds)
+  Pair {
+    bare: settled(replay.bare, beat),
+    damped: settled(replay.damped, beat, angle: free_angle(answer.cable, seconds)),
+  }
+}
+
+// The best pendulum, let go beside the player's.
+pub fn Pose.of_best(answer: Answer, seconds: F64) -> Pose {
+  Pose { frame: Frame { angle: free_angle(answer.tower.best_cable(), seconds) } }
+}
+
+fn settled(frames: [Frame], beat: F64, angle: F64 = 0.0) -> Pose {
+  sway = 2.0.sqrt() * typical_sway(frames) * beat
+  coffee = frames.last()?.coffee else panic("a storm has frames")
+  Pose { frame: Frame { sway, angle, slosh: sway * slosh_per_jolt / 2.0, coffee } }
+}
+
+fn free_angle(cable: Cable, seconds: F64) -> F64 {
+  meters = timing.from_tenths(cable)
+  min(0.45, 1.8 / meters) * released(timing.seconds_for(meters), seconds)
+}
+
+// Something that was let go from the far left, as a position from -1 to 1.
+fn released(period: F64, seconds: F64) -> F64 { -(tau * seconds / period).cos() }

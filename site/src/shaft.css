@@ -13,6 +13,8 @@
 .cable { stroke: #e9eefc; stroke-width: 2 }
 .plates { stroke: #6b3f05; opacity: 0.4 }
 
+.best-weight { fill: #6fe3c122; stroke: var(--best); stroke-width: 2; stroke-dasharray: 5 3 }
+
 .clamps path { fill: none; stroke: #7484b3; stroke-width: 4; stroke-linecap: round }
 .clamps text { fill: var(--yours); font-size: 19px; font-weight: 700; text-anchor: middle }
 

@@ -84,7 +84,7 @@ pub view Winch(cable: Cable) {
 }
 
 pub view Weight(cable: Cable, pose: Pose) {
-  <g class="weight" transform="rotate({(0.0 - pose.frame.angle).to_degrees().to_fixed(2)})">
+  <g class="weight" transform={swing_of(pose)}>
     <path class="cable" d="M 0 0 V {drop_of(cable).to_fixed(1)}"/>
     <g transform="translate(0 {drop_of(cable).to_fixed(1)})">
       <circle r={weight_radius} fill="url(#brass)"/>
@@ -104,4 +104,16 @@ pub view Clamps(cable: Cable) {
     }
     <text x="-64" y="-8">{meters_text(cable)}</text>
   </g>
+}
+
+// An outline of the best pendulum, to compare with the player's.
+pub view BestWeight(cable: Cable, pose: Pose) {
+  <g class="best-weight" transform={swing_of(pose)}>
+    <path d="M 0 0 V {(drop_of(cable) - weight_radius).to_fixed(1)}"/>
+    <circle cy={drop_of(cable).to_fixed(1)} r={weight_radius + 2.0}/>
+  </g>
+}
+
+fn swing_of(pose: Pose) -> Text {
+  "rotate({(0.0 - pose.frame.angle).to_degrees().to_fixed(2)})"
 }

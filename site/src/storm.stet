@@ -5,35 +5,67 @@ import ./game { Answer }
 import ./mug { Mug }
 import ./pose { Pose }
 import ./replay { Replay }
+import ./result { Result }
 import ./scenery { Gusting, Scenery }
-import ./shaft { Shaft, Weight, Winch }
+import ./shaft { BestWeight, Shaft, Weight, Winch }
 import ./stopwatch { stopwatch }
 import ./sway_trace { SwayTrace }
 import ./timing { meters_text }
-import ./tower { Tower }
-import ./wind { storm_ticks }
+import ./tower { Tower, tower_count }
 
 pub view Storm(answer: Answer, index: Int, on.leave) {
-  var is_skipped = false
+  var is_over = false
 
   live replay = Replay(answer)
-  live clock = stopwatch()
+  live storm_clock = stopwatch(not @is_over)
+  live calm_clock = stopwatch(@is_over)
 
   // This is none once the storm is over.
-  live tick = if @is_skipped { none } else { @replay.tick_at(@clock.seconds) }
-  live poses = pose.in_storm(@replay, @tick else (storm_ticks - 1))
+  live tick = if @is_over { none } else { @replay.tick_at(@storm_clock.seconds) }
+  live poses = if @tick is some(tick) {
+    pose.in_storm(@replay, tick)
+  } else {
+    pose.afterward(@replay, @calm_clock.seconds)
+  }
+
+  task end_storm {
+    run while @tick is none
+
+    @is_over = true
+  }
+
+  fn blow_again() {
+    @storm_clock.reset()
+    @calm_clock.reset()
+    @is_over = false
+  }
 
   <div class="screen">
     <Scenery>
       <Rider tower={answer.tower} pose={@poses.bare} has_pendulum={false}/>
       <Rider tower={answer.tower} pose={@poses.damped} has_pendulum={true}/>
       <figure class="pane cutaway">
-        <figcaption>"Inside the shaft"</figcaption>
+        <figcaption>
+          if @is_over {
+            <span class="yours">"Yours"</span>
+            " and "
+            <span class="best">"the best"</span>
+            ", at true speed"
+          } else {
+            "Inside the shaft"
+          }
+        </figcaption>
         <Shaft
           tower={answer.tower}
           label="Your weight, swinging on {meters_text(answer.cable)} of cable"
         >
           <Winch cable={answer.cable}/>
+          if @is_over {
+            <BestWeight
+              cable={answer.tower.best_cable()}
+              pose={Pose.of_best(answer, @calm_clock.seconds)}
+            />
+          }
           <Weight cable={answer.cable} pose={@poses.damped}/>
         </Shaft>
       </figure>
@@ -41,23 +73,29 @@ pub view Storm(answer: Answer, index: Int, on.leave) {
     <section class="panel">
       <TowerHeading tower={answer.tower} index={index}/>
       if @tick is some(tick) {
-        <h3>"The storm is back"</h3>
-        <p>
-          "Your cable is locked at {meters_text(answer.cable)}. "
-          "Both towers get the very same gusts, shown at {@replay.speed()}× speed."
-        </p>
-        <SwayTrace replay={@replay} ticks={tick}/>
-        <footer>
-          <StepButton autofocus on.step={@is_skipped = true}>"Skip to the result"</StepButton>
-        </footer>
+        <Blowing replay={@replay} tick={tick} on.skip={@is_over = true}/>
       } else {
-        <SwayTrace replay={@replay} ticks={storm_ticks}/>
-        <footer>
-          <StepButton autofocus on.step={on.leave()}>"Next tower"</StepButton>
-        </footer>
+        <Result
+          replay={@replay}
+          is_last={index + 1 == tower_count}
+          on.again={blow_again()}
+          on.leave={on.leave()}
+        />
       }
     </section>
   </div>
+}
+
+view Blowing(replay: Replay, tick: Int, on.skip) {
+  <h3>"The storm is back"</h3>
+  <p>
+    "Your cable is locked at {meters_text(replay.answer.cable)}. "
+    "Both towers get the very same gusts, shown at {replay.speed()}× speed."
+  </p>
+  <SwayTrace replay={replay} ticks={tick}/>
+  <footer>
+    <StepButton autofocus on.step={on.skip()}>"Skip to the result"</StepButton>
+  </footer>
 }
 
 // One of the two towers that ride out the storm.

@@ -1,8 +1,8 @@
 // The figures here come from a separate simulation of The Needle's storm, written in meters and
 // seconds and solved by the Runge-Kutta method.
 import sim { always }
-import test_tabs { BrowserTab, becomes_true, css, wait }
-import ./helpers { lock_first_tower, number_in, weight_is_still }
+import test_tabs { BrowserTab, becomes_true, css, open_tab, wait }
+import ./helpers { known_game, lock_first_tower, number_in, open_game, weight_is_still }
 
 with test_tabs
 
@@ -51,4 +51,92 @@ test "the mugs start full, and end as the storm leaves them" {
   mugs = tab.texts(css(".mug strong")).filter_map(text => text.strip_suffix("%")?.to_float())
   expect mugs[0] == 54.0 and mugs[1].is_near(left, 0.7)
   expect peak_of(tab, ".bare").is_near(7.38, 0.1) and peak_of(tab, ".damped").is_near(peak, 0.1)
+}
+
+test "the result gives the points, the miss and all three timings" {
+  (cable, grade, points, verdict, yours) = each(
+    (
+      20,
+      "Out of step",
+      37.5,
+      "Your cable was 1.6 m too short. It cut the sway by 27%, where the best would cut 72%.",
+      ["2.8 s", "at 2.0 m"],
+    ),
+    (
+      36,
+      "In perfect step",
+      100.0,
+      "That’s exactly the best cable. It cut the sway by 72%.",
+      ["3.8 s", "at 3.6 m"],
+    ),
+    (
+      140,
+      "Along for the ride",
+      11.4,
+      "Your cable was 10.4 m too long. It cut the sway by 8%, where the best would cut 72%.",
+      ["7.5 s", "at 14.0 m"],
+    ),
+  )
+  tab = lock_first_tower(cable)
+  expect tab.count(css(".best-weight")) == 0
+  tab.click("Skip to the result")
+  expect tab.texts(css(".grade h3")) == [grade]
+  expect tab.texts(css(".points strong"))[0].to_float()?.is_near(points, 0.7) == true
+  expect tab.texts(css(".verdict")) == [verdict]
+  expect tab.texts(css(".timings dd"))
+    == ["3.8 s", "there and back", yours[0], yours[1], "3.8 s", "at 3.6 m"]
+  expect tab.attribute(css(".best-weight circle"), "cy") == "118.8"
+}
+
+test "afterward, the best pendulum keeps the tower's time and a long one falls behind" {
+  tab = lock_first_tower(140)
+  tab.set_frame_rate(100)
+  tab.click("Skip to the result")
+  expect tab.attribute(css(".weight"), "transform") == "rotate(7.37)"
+  lean = number_in(tab, ".bare .roof", "data-lean")
+
+  // In 3.8 s the tower and the best pendulum come back, while 14 m of cable only gets across.
+  wait(3810ms)
+  expect number_in(tab, ".bare .roof", "data-lean").is_near(lean, 0.2)
+  expect tab.attribute(css(".best-weight"), "transform")?.starts_with("rotate(25.7") == true
+  expect tab.attribute(css(".weight"), "transform")?.starts_with("rotate(-7.3") == true
+}
+
+test "Replay runs the same storm from the start, and gives the same result" {
+  tab = lock_first_tower(20)
+  wait(16s)
+  first = tab.texts(css(".verdict, .mug"))
+  tab.click("Replay")
+  expect tab.texts(css(".mug strong")) == ["100%", "100%"]
+  wait(16s)
+  expect tab.texts(css(".verdict, .mug")) == first
+}
+
+test "neither a reload nor a second tab reopens a locked answer" {
+  tab = open_game(known_game())
+  other = open_tab("/")
+  other.click("I’ve got it")
+  other.type("Cable length", "36")
+  tab.click("I’ve got it")
+  tab.type("Cable length", "20")
+  tab.click("Lock the cable")
+  tab.reload()
+  for shown in [tab, other] {
+    expect shown.has_text(css(".panel"), "locked at 2.0 m")
+    expect not shown.is_visible("Lock the cable")
+  }
+}
+
+test "a double click takes one step, and the next tower starts afresh" {
+  test_tabs.browser_only()
+  tab = open_game(known_game())
+  tab.click("I’ve got it")
+  tab.type("Cable length", "20")
+  tab.double_click("Lock the cable")
+  expect tab.is_visible("The storm is back")
+  tab.double_click("Skip to the result")
+  tab.double_click("Next tower")
+  expect tab.is_visible("Tower 2 of 10") and tab.is_visible("Feel its rhythm")
+  tab.click("I’ve got it")
+  expect tab.texts(css(".length")) == ["0.7 m"] and tab.is_disabled("Lock the cable")
 }

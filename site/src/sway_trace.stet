@@ -17,6 +17,7 @@ pub view SwayTrace(replay: Replay, ticks: Int) {
   <figure class="trace">
     <svg
       viewBox="0 0 {width} 142"
+      preserveAspectRatio="none"
       role="img"
       aria-label="The gusts, and each tower’s sway over time"
     >
