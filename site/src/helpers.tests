@@ -31,3 +31,16 @@ pub fn lock_first_tower(cable: Int) -> BrowserTab {
   tab.click("Lock the cable")
   tab
 }
+
+// Plays the first towers of a game. `meters_for` gives the cable for a tower's period in seconds.
+pub fn played_by(meters_for: fn(F64) -> F64, seed: Int = 7, towers: Int = 10) -> Game {
+  var played = Game(seed)
+  for index in 0..towers {
+    tower = played.towers[index]
+    cable = tower.fit((10.0 * meters_for(tower.seconds())).round().to_int_clamped())
+    played.lock(index, cable)
+    played.leave(index)
+  }
+
+  played
+}

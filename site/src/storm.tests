@@ -128,12 +128,13 @@ test "neither a reload nor a second tab reopens a locked answer" {
 }
 
 test "a double click takes one step, and the next tower starts afresh" {
-  test_tabs.browser_only()
   tab = open_game(known_game())
+  tab.resize(1280, 800)
   tab.click("I’ve got it")
   tab.type("Cable length", "20")
+  row = tab.bounding_box("Lock the cable").y
   tab.double_click("Lock the cable")
-  expect tab.is_visible("The storm is back")
+  expect tab.bounding_box("Skip to the result").y == row
   tab.double_click("Skip to the result")
   tab.double_click("Next tower")
   expect tab.is_visible("Tower 2 of 10") and tab.is_visible("Feel its rhythm")

@@ -1,0 +1,30 @@
+import ./helpers { played_by }
+
+fn verdict_for(seed: Int, meters_for: fn(F64) -> F64) -> Verdict {
+  fit(played_by(meters_for, seed: seed).answers()).verdict()
+}
+
+test "the fit finds the rule that the answers were made by" {
+  rule = fit(played_by(seconds => 2.0 * seconds).answers())
+  expect rule.power.is_near(1.0, 1e-9) and rule.scale.is_near(2.0, 1e-9)
+  expect rule.scatter < 1e-9 and rule.doubling() == 2.0
+  expect rule.meters_for(3.0).is_near(6.0, 1e-9)
+}
+
+test "each kind of player gets their verdict, on any skyline" (seed: Int) {
+  expect verdict_for(seed, seconds => seconds * seconds / 4.0) == :understood
+  expect verdict_for(seed, seconds => seconds * seconds / 6.0) == :short
+  expect verdict_for(seed, seconds => seconds * seconds / 2.9) == :long
+  expect verdict_for(seed, seconds => seconds / 2.0) == :straight
+  expect verdict_for(seed, seconds => seconds.pow(1.55) / 2.0) == :bending
+  expect verdict_for(seed, seconds => seconds.pow(2.6) / 10.0) == :steep
+  expect verdict_for(seed, _ => 5.0) == :flat
+  expect verdict_for(seed, seconds => 20.0 / seconds) == :flat
+}
+
+test "answers that are right only on average aren't taken for understanding" (seed: Int) {
+  expect verdict_for(seed, seconds => {
+    is_even_band = (2.0 * seconds).to_int_clamped() % 2 == 0
+    seconds * seconds / if is_even_band { 2.0 } else { 8.0 }
+  }) == :scattered
+}
