@@ -13,10 +13,14 @@
   --panel: #141b35;
   --line: #2c3760;
   --radius: 10px;
+  color-scheme: dark;
+  --background: var(--panel);
+  --popover: var(--panel);
+  --border: var(--line);
   --font-heading: "Iowan Old Style", "Palatino Linotype", Palatino, Georgia, serif;
 }
 
-body { background: var(--night) }
+html, body { background: var(--night) }
 h1, h2, h3, p, figure, dl, dd { margin: 0 }
 
 /* The frame */

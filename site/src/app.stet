@@ -1,5 +1,6 @@
 // The page's frame, and which screen goes with each stage of the game.
 import ./game { Game }
+import ./report { Report }
 import ./session
 import ./storm { Storm }
 import ./tuning { Tuning }
@@ -30,6 +31,6 @@ view Playing(game: Game) {
       index={game.at}
       on.leave={session.leave(game.at)}
     />
-    :over => <p>"Over"</p>
+    :over => <Report answers={game.answers()} on.again={session.start()}/>
   }
 }

@@ -1,0 +1,98 @@
+// The closing chart, of timing against length. Each answer is a dot at the cable that was chosen
+// and the time that its tower took, so a perfect answer lands on the pendulum's true curve.
+import ./game { Answer }
+import ./intuition { Rule }
+import ./timing { from_tenths, meters_text, quickest_period, seconds_text, slowest_period }
+
+const most_meters = 15.0
+const most_seconds = 8.0
+const per_meter = 44.0
+const per_second = 56.0
+const width = most_meters * per_meter
+const height = most_seconds * per_second
+
+fn x_of(meters: F64) -> F64 { (meters * per_meter).round_to(1) }
+fn y_of(seconds: F64) -> F64 { (height - seconds * per_second).round_to(1) }
+
+// A line through the lengths that go with a range of times, given in tenths of a second.
+fn curve(from: Int, to: Int, meters_for: fn(F64) -> F64) -> Text {
+  var points = List<Text>()
+  for tenths in from..=to {
+    seconds = from_tenths(tenths)
+    meters = meters_for(seconds)
+    if meters <= most_meters { points.push("{x_of(meters)},{y_of(seconds)}") }
+  }
+
+  points.join(" ")
+}
+
+pub view Chart(answers: [Answer], rule: Rule) {
+  <figure class="chart">
+    <figcaption>
+      <h3>"How slowly timing grows with length"</h3>
+      <p class="legend">
+        <span class="key-best">"A real pendulum"</span>
+        <span class="key-yours">"Your ten cables, and their trend"</span>
+        <span class="key-straight">"If timing kept pace with length"</span>
+      </p>
+    </figcaption>
+    <svg
+      viewBox="-54 -18 {width + 76.0} {height + 78.0}"
+      role="img"
+      aria-label="Your cables against a real pendulum’s curve. The table below has the figures."
+    >
+      <Axes/>
+      <polyline class="straight" points={curve(0, 80, seconds => seconds / 2.0)}/>
+      <polyline class="truth" points={curve(0, 77, timing.meters_for)}/>
+      <polyline
+        class="trend"
+        points={curve(quickest_period, slowest_period, seconds => rule.meters_for(seconds))}
+      />
+      for i, answer in answers key i { <Miss answer={answer}/> }
+      for i, answer in answers key i { <Dot answer={answer} number={i + 1}/> }
+    </svg>
+  </figure>
+}
+
+view Axes() {
+  for seconds in 0..=8 by 2 {
+    y = y_of(F64(seconds))
+    <path class="grid" d="M 0 {y} H {width}"/>
+    <text class="tick" x="-10" y={y + 5.0} text-anchor="end">"{seconds}"</text>
+  }
+  for meters in 0..=15 {
+    x = x_of(F64(meters))
+    <path class="grid" d="M {x} {height} v 6"/>
+    <text class="tick" x={x} y={height + 25.0} text-anchor="middle">"{meters}"</text>
+  }
+  <text class="title" x={width / 2.0} y={height + 54.0}>"Cable length in meters"</text>
+  <text class="title" transform="translate(-36 {height / 2.0}) rotate(-90)">
+    "Seconds there and back"
+  </text>
+}
+
+// Joins an answer to the place on the curve where it belonged.
+view Miss(answer: Answer) {
+  live y = y_of(answer.tower.seconds())
+  live best = x_of(from_tenths(answer.tower.best_cable()))
+
+  <line class="miss" x1={x_of(from_tenths(answer.cable))} x2={@best} y1={@y} y2={@y}/>
+  <circle class="target" cx={@best} cy={@y} r="4.5"/>
+}
+
+view Dot(answer: Answer, number: Int) {
+  live tower = answer.tower
+
+  <g
+    id="answer-{number}"
+    class="answer"
+    transform="translate({x_of(from_tenths(answer.cable))} {y_of(@tower.seconds())})"
+  >
+    <title>
+      "{@tower.design.title} took {seconds_text(@tower.seconds())}. "
+      "You chose {meters_text(answer.cable)}, and the best was {meters_text(@tower.best_cable())}."
+    </title>
+    <circle r="11"/>
+    <text y="4.5">"{number}"</text>
+  </g>
+}

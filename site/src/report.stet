@@ -1,0 +1,49 @@
+// The last screen, which shows what ten answers say about the player.
+import ./chart { Chart }
+import ./controls { StepButton }
+import ./game { Answer }
+import ./intuition
+import ./logbook { Logbook }
+import ./replay { Outcome, Replay }
+
+pub view Report(answers: [Answer], on.again) {
+  live outcomes = answers.map(answer => Replay(answer).outcome())
+  live rule = intuition.fit(answers)
+  live verdict = @rule.verdict()
+  live half = @outcomes.size / 2
+
+  <div class="screen report">
+    <Chart answers={answers} rule={@rule}/>
+    <section class="panel">
+      <hgroup id="verdict" tabindex="-1" autofocus>
+        <p class="eyebrow">"The verdict"</p>
+        <h2>{@verdict.title}</h2>
+      </hgroup>
+      <p>{@verdict.advice}</p>
+      <h3>"When a tower takes twice as long…"</h3>
+      <dl class="doubling">
+        <div class="yours">
+          <dt>
+            if @verdict == :scattered { "you gave it, very roughly," } else { "you gave it" }
+          </dt>
+          <dd><strong>"{@rule.doubling().to_fixed(1)}×"</strong>" the cable"</dd>
+        </div>
+        <div class="best"><dt>"it needs"</dt><dd><strong>"4.0×"</strong>" the cable"</dd></div>
+      </dl>
+      <p class="hint">
+        "Halve the seconds and square them, and you have the meters. "
+        "So 2 seconds need 1 meter, 4 need 4, and 6 need 9."
+      </p>
+      <div class="total">
+        <p><strong>"{total_of(@outcomes)}"</strong>" of {100 * @outcomes.size} points"</p>
+        <small>
+          "{total_of(@outcomes[..@half])} on the first five towers, {total_of(@outcomes[@half..])} on the last five"
+        </small>
+      </div>
+      <footer><StepButton on.step={on.again()}>"Play ten new towers"</StepButton></footer>
+    </section>
+    <section class="logbook"><Logbook outcomes={@outcomes}/></section>
+  </div>
+}
+
+fn total_of(outcomes: [Outcome]) -> Int { outcomes.sum(outcome => outcome.points) }
