@@ -1,40 +1,53 @@
 // What a player's answers say about their sense of how timing grows with length.
-import math
 import ./game { Answer }
 import ./timing { from_tenths }
 
-// The rule that best fits the answers, by least squares on their logarithms. It says that a tower
-// whose swing takes t seconds gets `scale` × t ^ `power` meters of cable. Nature's power is 2.
+// The rule that the answers follow. It says that a tower whose swing takes t seconds gets
+// `scale` × t ^ `power` meters of cable. Nature's power is 2.
 pub data Rule {
   scale: F64,
   power: F64,
-  // How far the answers stray from the rule, as the root mean square of their logarithms.
+  // Eight answers in ten are within this factor of the rule.
   scatter: F64,
-  // The answers as a multiple of the best cables, on average.
+  // The typical answer, as a multiple of the best cable.
   bias: F64,
 }
 
+// Fits a line to the logarithms by Theil and Sen's method, which takes the median slope between
+// pairs. Most people's first guess is wild, and least squares would let it decide the verdict.
 pub fn fit(answers: [Answer]) -> Rule {
+  require not answers.is_empty()
+
   times = answers.map(answer => answer.tower.seconds().ln())
   lengths = answers.map(answer => from_tenths(answer.cable).ln())
-  bests = answers.map(answer => from_tenths(answer.tower.best_cable()).ln())
-  (time_offsets, length_offsets) = (centered(times), centered(lengths))
-  spread = math.dot(time_offsets, time_offsets)
-  power = if spread < 1e-9 { 0.0 } else { math.dot(time_offsets, length_offsets) / spread }
-  misses = List.filled_by(answers.size, i => length_offsets[i] - power * time_offsets[i])
+  power = median(slopes(times, lengths)) else 0.0
+  scales = List.filled_by(answers.size, i => lengths[i] - power * times[i])
+  scale = median(scales) else panic("there are answers")
+  misses = scales.map(other => (other - scale).abs()).sorted()
+  ratios = answers.map(answer => F64(answer.cable) / F64(answer.tower.best_cable()))
   Rule {
-    scale: (mean(lengths) - power * mean(times)).exp(),
+    scale: scale.exp(),
     power,
-    scatter: mean(misses.map(miss => miss * miss)).sqrt(),
-    bias: (mean(lengths) - mean(bests)).exp(),
+    scatter: misses[(misses.size - 1) * 8 / 10].exp(),
+    bias: median(ratios) else panic("there are answers"),
   }
 }
 
-fn mean(values: [F64]) -> F64 { math.sum(values) / F64(max(values.size, 1)) }
+fn slopes(xs: [F64], ys: [F64]) -> List<F64> {
+  var found = List<F64>()
+  for i in 0..xs.size {
+    for j in 0..i {
+      if xs[i] != xs[j] { found.push((ys[i] - ys[j]) / (xs[i] - xs[j])) }
+    }
+  }
 
-fn centered(values: [F64]) -> List<F64> {
-  middle = mean(values)
-  values.map(value => value - middle)
+  found
+}
+
+fn median(values: [F64]) -> F64? {
+  if values.is_empty() { return none }
+  sorted = values.sorted()
+  (sorted[(sorted.size - 1) / 2] + sorted[sorted.size / 2]) / 2.0
 }
 
 pub fn Rule.meters_for(self, seconds: F64) -> F64 { @scale * seconds.pow(@power) }
@@ -56,7 +69,7 @@ pub table Verdict | title: Str                       | advice: Str {
 
 pub fn Rule.verdict(self) -> Verdict {
   doubling = @doubling()
-  if @scatter > 0.35 { return :scattered }
+  if @scatter > 1.55 { return :scattered }
   if doubling < 1.5 { return :flat }
   if doubling < 2.6 { return :straight }
   if doubling < 3.4 { return :bending }

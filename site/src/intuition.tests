@@ -7,7 +7,7 @@ fn verdict_for(seed: Int, meters_for: fn(F64) -> F64) -> Verdict {
 test "the fit finds the rule that the answers were made by" {
   rule = fit(played_by(seconds => 2.0 * seconds).answers())
   expect rule.power.is_near(1.0, 1e-9) and rule.scale.is_near(2.0, 1e-9)
-  expect rule.scatter < 1e-9 and rule.doubling() == 2.0
+  expect rule.scatter.is_near(1.0, 1e-9) and rule.doubling() == 2.0
   expect rule.meters_for(3.0).is_near(6.0, 1e-9)
 }
 
@@ -28,3 +28,12 @@ test "answers that are right only on average aren't taken for understanding" (se
     seconds * seconds / if is_even_band { 2.0 } else { 8.0 }
   }) == :scattered
 }
+
+test "a wild first guess doesn't hide what the player learned" (seed: Int, is_long: Bool) {
+  first = played_by(_ => 1.0, seed: seed).towers[0].seconds()
+  wild = if is_long { 15.0 } else { 0.7 }
+  expect verdict_for(seed, seconds => if seconds == first { wild } else { seconds * seconds / 4.0 })
+    == :understood
+}
+
+expect median([9.0, 1.0, 2.0]) == 2.0 and median([9.0, 1.0, 2.0, 4.0]) == 3.0 and median([]) is none

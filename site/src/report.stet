@@ -32,7 +32,7 @@ pub view Report(answers: [Answer], on.again) {
       </dl>
       <p class="hint">
         "Halve the seconds and square them, and you have the meters. "
-        "So 2 seconds need 1 meter, 4 need 4, and 6 need 9."
+        "Two seconds need one meter, four need four, and six need nine."
       </p>
       <div class="total">
         <p><strong>"{total_of(@outcomes)}"</strong>" of {100 * @outcomes.size} points"</p>
