@@ -1,6 +1,5 @@
 // The last screen, which shows what ten answers say about the player.
 import ./chart { Chart }
-import ./controls { StepButton }
 import ./game { Answer }
 import ./intuition
 import ./logbook { Logbook }
@@ -40,7 +39,7 @@ pub view Report(answers: [Answer], on.again) {
           "{total_of(@outcomes[..@half])} on the first five towers, {total_of(@outcomes[@half..])} on the last five"
         </small>
       </div>
-      <footer><StepButton on.step={on.again()}>"Play ten new towers"</StepButton></footer>
+      <footer><button class="step" on.click={on.again()}>"Play ten new towers"</button></footer>
     </section>
     <section class="logbook"><Logbook outcomes={@outcomes}/></section>
   </div>

@@ -1,6 +1,5 @@
 // How one answer did, shown in the side panel once its storm is over.
 import icons { Icon }
-import ./controls { StepButton }
 import ./game { Answer }
 import ./replay { Outcome, Points, Replay }
 import ./sway_trace { SwayTrace }
@@ -52,9 +51,9 @@ pub view Result(replay: Replay, is_last: Bool, on.again, on.leave) {
   </dl>
   <SwayTrace replay={replay} ticks={storm_ticks}/>
   <footer>
-    <StepButton autofocus aria-describedby="verdict" on.step={on.leave()}>
+    <button class="step" autofocus aria-describedby="verdict" on.click={on.leave()}>
       if is_last { "See your chart" } else { "Next tower" }
-    </StepButton>
+    </button>
     <button class="ghost" on.click={on.again()}><Icon name={icons.rotate_ccw}/>"Replay"</button>
   </footer>
 }

@@ -1,6 +1,6 @@
 // The screen for a tower whose answer is locked. The storm plays with and without the pendulum.
 import ./building { Building }
-import ./controls { StepButton, TowerHeading }
+import ./heading { TowerHeading }
 import ./game { Answer }
 import ./mug { Mug }
 import ./pose { Pose }
@@ -94,7 +94,7 @@ view Blowing(replay: Replay, tick: Int, on.skip) {
   </p>
   <SwayTrace replay={replay} ticks={tick}/>
   <footer>
-    <StepButton autofocus on.step={on.skip()}>"Skip to the result"</StepButton>
+    <button class="step" autofocus on.click={on.skip()}>"Skip to the result"</button>
   </footer>
 }
 

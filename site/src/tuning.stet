@@ -1,7 +1,7 @@
 // The screen for a tower that has no answer yet. The player watches it, and then pays out cable.
 import icons { Icon }
 import ./building { Building }
-import ./controls { StepButton, TowerHeading }
+import ./heading { TowerHeading }
 import ./pose { Pose, watch_seconds }
 import ./scenery { Scenery }
 import ./shaft { Clamps, Shaft, Weight, Winch }
@@ -75,10 +75,10 @@ pub view Tuning(tower: Tower, index: Int, on.lock: Cable) {
       } else {
         <WinchControls tower={tower} cable={@cable} on.pay_out={pay_out(value)}/>
         <footer>
-          <StepButton disabled={@chosen is none} on.step={on.lock(@cable)}>
+          <button class="step" disabled={@chosen is none} on.click={on.lock(@cable)}>
             <Icon name={icons.lock}/>
             "Lock the cable"
-          </StepButton>
+          </button>
           <button class="ghost" on.click={watch_again()}>
             <Icon name={icons.eye}/>"Watch again"
           </button>
@@ -93,7 +93,7 @@ view Watching(seconds: F64, on.done) {
   <p>"How long does it take to sway there and back? Count, hum or nod along."</p>
   <progress aria-label="Time watched" max={watch_seconds} value={seconds}></progress>
   <footer>
-    <StepButton autofocus on.step={on.done()}>"I’ve got it"</StepButton>
+    <button class="step" autofocus on.click={on.done()}>"I’ve got it"</button>
   </footer>
 }
 

@@ -1,6 +1,5 @@
 // The first screen.
 import ./building { Building }
-import ./controls { StepButton }
 import ./pose { Pose }
 import ./scenery { Scenery }
 import ./session
@@ -46,7 +45,7 @@ pub view Welcome() {
         </li>
       </ol>
       <footer>
-        <StepButton autofocus on.step={session.start()}>"Start"</StepButton>
+        <button class="step" autofocus on.click={session.start()}>"Start"</button>
         <small>"Ten towers, about six minutes"</small>
       </footer>
     </section>
