@@ -1,19 +1,50 @@
 // The page's frame, and which screen goes with each stage of the game.
+import icons { Icon }
+import widgets/dialog
 import ./game { Game }
+import ./progress { Progress }
 import ./report { Report }
 import ./session
 import ./storm { Storm }
 import ./tuning { Tuning }
 import ./welcome { Welcome }
 
+// A game is thrown away only if the player has agreed to it.
+claim before session.abandon() { dialog.confirm returned true }
+
+action ask_to_start_over() {
+  skip if running
+
+  is_sure = await dialog.confirm(
+    "Start over?",
+    detail: "You’ll lose the towers that you’ve played.",
+    accept: "Yes, start over",
+    decline: "Keep playing",
+    is_destructive: true,
+  )
+  if is_sure { session.abandon() }
+}
+
 view Page() {
   <div class="app dark">
     <header>
       <h1>"Match the Tower’s Sway"</h1>
+      if session.current is some(played) {
+        <Progress game={played}/>
+        <button
+          class="ghost icon"
+          aria-label="Start over"
+          title="Start over"
+          on.click={ask_to_start_over()}
+        >
+          <Icon name={icons.rotate_ccw}/>
+        </button>
+      }
     </header>
     <main>
       if session.current is some(played) { <Playing game={played}/> } else { <Welcome/> }
     </main>
+    <dialog.ConfirmDialog/>
   </div>
 }
 

@@ -1,4 +1,5 @@
 import test_tabs { css, open_tab }
+import ./helpers { lock_first_tower, open_game, played_by }
 
 with test_tabs
 
@@ -6,4 +7,68 @@ test "Start leads to the first of ten towers" {
   tab = open_tab("/")
   tab.click("Start")
   expect tab.is_visible("Tower 1 of 10") and tab.is_visible("Feel its rhythm")
+}
+
+test "a whole game, from Start to the chart and on to new towers" {
+  tab = open_tab("/")
+  tab.click("Start")
+  var names = List<Text>(), total = 0
+  for number in 1..=10 {
+    expect tab.is_visible("Tower {number} of 10")
+    names.extend(tab.texts(css("h2")))
+    tab.click("I’ve got it")
+    tab.type("Cable length", "40")
+    tab.click("Lock the cable")
+    tab.click("Skip to the result")
+    total += tab.texts(css(".points strong"))[0].to_int() else panic("there are no points")
+    tab.click(if number < 10 { "Next tower" } else { "See your chart" })
+  }
+
+  expect tab.texts(css("tbody td:nth-child(2)")) == names
+  expect tab.texts(css(".total strong")) == ["{total}"]
+  expect tab.texts(css("h2")) == ["Slow towers need longer cables"]
+  tab.click("Play ten new towers")
+  expect tab.is_visible("Tower 1 of 10") and tab.texts(css(".score")) == ["0 points"]
+}
+
+test "the header counts a tower once its result has been seen, and keeps it after a reload" {
+  tab = lock_first_tower(70)
+  expect tab.texts(css(".score")) == ["0 points"]
+  tab.click("Skip to the result")
+  tab.click("Next tower")
+  tab.reload()
+  expect tab.texts(css(".score")) == ["36 points"]
+  expect tab.attribute(css(".progress li div"), "style")?.contains("36%") == true
+  expect tab.attribute(css(".progress .current"), "title") == "Tower 2"
+}
+
+test "starting over asks first" {
+  tab = open_game(played_by(_ => 4.0, towers: 3))
+  tab.click("Start over")
+  tab.click("Keep playing")
+  expect tab.is_visible("Tower 4 of 10")
+  tab.click("Start over")
+  tab.click("Yes, start over")
+  tab.click("Start")
+  expect tab.is_visible("Tower 1 of 10")
+}
+
+test "a damaged save leads to the first screen" {
+  tab = open_game(played_by(_ => 4.0, towers: 3))
+  tab.store(:local, "tower-sway", `{"game":{"towers":[],"cables":[40],"at":0}}`)
+  tab.reload()
+  tab.click("Start")
+  expect tab.is_visible("Tower 1 of 10")
+}
+
+test "the game can be played when nothing can be saved" {
+  tab = open_tab("/")
+  tab.set_storage_full(true)
+  tab.click("Start")
+  tab.click("I’ve got it")
+  tab.click("Longer")
+  tab.click("Lock the cable")
+  tab.click("Skip to the result")
+  tab.click("Next tower")
+  expect tab.is_visible("Tower 2 of 10")
 }

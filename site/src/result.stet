@@ -54,7 +54,7 @@ pub view Result(replay: Replay, is_last: Bool, on.again, on.leave) {
     <button class="step" autofocus aria-describedby="verdict" on.click={on.leave()}>
       if is_last { "See your chart" } else { "Next tower" }
     </button>
-    <button class="ghost" on.click={on.again()}><Icon name={icons.rotate_ccw}/>"Replay"</button>
+    <button class="ghost" on.click={on.again()}><Icon name={icons.wind}/>"Replay"</button>
   </footer>
 }
 

@@ -1,0 +1,22 @@
+// A row of ten small towers, each of which fills up with the points that it earned.
+import ./game { Game }
+import ./replay { Replay }
+import ./tower { tower_count }
+
+pub view Progress(game: Game) {
+  // The tower in play is left out, so that its result isn't given away before its storm.
+  live points = game.answers()[..game.at].map(answer => Replay(answer).outcome().points)
+
+  <ol class="progress" aria-label="Your towers">
+    for index in 0..tower_count {
+      if @points.get(index) is some(earned) {
+        <li title="Tower {index + 1}: {earned.with_noun("point", "points")}">
+          <div style.height="{earned}%"></div>
+        </li>
+      } else {
+        <li title="Tower {index + 1}" class.current={index == game.at}></li>
+      }
+    }
+  </ol>
+  <p class="score">{@points.sum(earned => Int(earned)).with_noun("point", "points")}</p>
+}
