@@ -26,7 +26,8 @@ action ask_to_start_over() {
 }
 
 view Page() {
-  <div class="app dark">
+  // Each screen focuses its main button, so an Enter that was held down would race through them.
+  <div class="app dark" on.keydown.enter={if event.repeat { event.prevent_default() }}>
     <header>
       <h1>"Match the Tower’s Sway"</h1>
       if session.current is some(played) {

@@ -1,5 +1,6 @@
+import sim { always }
 import test_tabs { css, open_tab }
-import ./helpers { lock_first_tower, open_game, played_by }
+import ./helpers { known_game, lock_first_tower, open_game, played_by, weight_is_still }
 
 with test_tabs
 
@@ -71,4 +72,28 @@ test "the game can be played when nothing can be saved" {
   tab.click("Skip to the result")
   tab.click("Next tower")
   expect tab.is_visible("Tower 2 of 10")
+}
+
+test "every screen fits a small phone" {
+  for played in [played_by(_ => 4.0, towers: 9), played_by(_ => 14.0)] {
+    tab = open_game(played)
+    tab.resize(340, 640)
+    expect not tab.overflows_horizontally(css("html"))
+    tab.close()
+  }
+
+  tab = lock_first_tower(140)
+  tab.resize(340, 640)
+  tab.click("Skip to the result")
+  expect not tab.overflows_horizontally(css("html"))
+}
+
+test "whatever is pressed, a weight that can still be locked never swings" {
+  set_time_limit(120s)
+  tab = open_game(known_game())
+  tab.set_frame_rate(2)
+  always(
+    () => tab.count(css(".clamps")) == 0 or weight_is_still(tab),
+    () => tab.run_random_steps(80),
+  )
 }

@@ -19,12 +19,22 @@ pub view Tuning(tower: Tower, index: Int, on.lock: Cable) {
 
   live clock = stopwatch(@is_watching)
   live cable = @chosen else shortest_cable
+  live can_lock = @chosen is not none and not hold_lock.running
   live pose = if @is_watching { Pose.watched(tower, @clock.seconds) } else { Pose.at_rest() }
 
   task end_watch {
     run while @is_watching and @clock.seconds >= watch_seconds
 
+    hold_lock()
     @is_watching = false
+  }
+
+  // When the watch runs out, Lock takes the place of a button that the player may be about to
+  // press.
+  action hold_lock() {
+    restart if running
+
+    await sleep(700ms)
   }
 
   fn watch_again() {
@@ -73,9 +83,14 @@ pub view Tuning(tower: Tower, index: Int, on.lock: Cable) {
       if @is_watching {
         <Watching seconds={@clock.seconds} on.done={@is_watching = false}/>
       } else {
-        <WinchControls tower={tower} cable={@cable} on.pay_out={pay_out(value)}/>
+        <WinchControls
+          tower={tower}
+          cable={@cable}
+          on.pay_out={pay_out(value)}
+          on.enter={if @can_lock { on.lock(@cable) }}
+        />
         <footer>
-          <button class="step" disabled={@chosen is none} on.click={on.lock(@cable)}>
+          <button class="step" disabled={not @can_lock} on.click={on.lock(@cable)}>
             <Icon name={icons.lock}/>
             "Lock the cable"
           </button>
@@ -97,7 +112,7 @@ view Watching(seconds: F64, on.done) {
   </footer>
 }
 
-view WinchControls(tower: Tower, cable: Cable, on.pay_out: Int) {
+view WinchControls(tower: Tower, cable: Cable, on.pay_out: Int, on.enter) {
   live length: Int = cable
 
   <h3>"Pay out cable"</h3>
@@ -119,6 +134,7 @@ view WinchControls(tower: Tower, cable: Cable, on.pay_out: Int) {
       max={tower.longest_cable()}
       value={@length}
       on.input={on.pay_out(value)}
+      on.keydown.enter.prevent={if not event.repeat { on.enter() }}
     />
   </div>
   <p class="hint">

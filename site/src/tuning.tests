@@ -65,3 +65,41 @@ test "the weight follows a drag down the ruler, until it's let go" {
   tab.point_at(css(".hollow"), 20.0, 10.0)
   expect tab.texts(css(".length")) == ["9.0 m"]
 }
+
+test "a press that just misses the end of a second watch doesn't lock the cable" {
+  tab = open_game(known_game())
+  tab.click("I’ve got it")
+  tab.click("Longer")
+  tab.click("Watch again")
+  wait(12300ms)
+  expect tab.is_disabled("Lock the cable")
+  wait(1s)
+  expect not tab.is_disabled("Lock the cable")
+}
+
+test "a tower can be played by keyboard, and a held Enter takes only one step" {
+  tab = open_game(known_game())
+  tab.press("enter")
+  expect tab.is_focused("Cable length")
+  tab.press("enter")
+  expect tab.is_visible("Pay out cable")
+  for _ in 0..3 { tab.press("right") }
+  tab.key_down("enter")
+  for _ in 0..3 { tab.key_repeat("enter") }
+  tab.key_up("enter")
+  expect tab.has_text(css(".panel"), "locked at 1.0 m")
+  tab.press("enter")
+  tab.press("enter")
+  expect tab.is_visible("Tower 2 of 10")
+}
+
+test "a drag stops at the floor of the shaft, and ends if the browser cancels it" {
+  tab = open_game(known_game())
+  tab.resize(1280, 800)
+  depth = tab.bounding_box(css(".hollow")).height
+  tab.point_at(css(".hollow"), 20.0, depth - 2.0)
+  tab.pointer_down()
+  tab.fire_event(css(".shaft"), "pointercancel")
+  tab.point_at(css(".hollow"), 20.0, 100.0)
+  expect tab.texts(css(".length")) == ["14.0 m"] and weight_is_still(tab)
+}
