@@ -29,7 +29,7 @@ h1, h2, h3, p, figure, dl, dd { margin: 0 }
   display: grid;
   grid-template: auto 1fr / minmax(0, 1fr);
   max-width: 1440px;
-  min-height: 100dvh;
+  min-height: min(100dvh, 1000px);
   margin: auto;
   padding: 0 20px 20px;
   background: var(--night);
@@ -41,7 +41,7 @@ h1, h2, h3, p, figure, dl, dd { margin: 0 }
 h1 { margin-right: auto; font-size: 22px; white-space: nowrap }
 main { display: grid; grid-template-columns: minmax(0, 1fr) }
 
-.screen { display: grid; grid-template-columns: minmax(0, 1fr) 370px; gap: 16px; min-height: 540px }
+.screen { display: grid; grid-template-columns: minmax(0, 1fr) 370px; gap: 16px; min-height: 500px }
 
 /* The panes that stand in the scenery */
 
@@ -109,12 +109,13 @@ main { display: grid; grid-template-columns: minmax(0, 1fr) }
 .winch input { grid-column: 1 / -1; width: 100%; accent-color: var(--yours) }
 .length { color: var(--yours); font-size: 46px; font-weight: 700; font-variant-numeric: tabular-nums; text-align: center }
 
-@media (max-width: 760px) {
+/* On a small screen, everything draws closer together. */
+@media (max-width: 760px), (max-height: 560px) {
   .app { padding: 0 8px 8px; font-size: 15px }
   .app > header { flex-wrap: wrap; gap: 0 8px; min-height: 48px; padding: 4px }
   h1 { font-size: 18px }
 
-  .screen { grid-template: max(330px, 48svh) 1fr / minmax(0, 1fr); gap: 8px }
+  .screen { gap: 8px; min-height: 0 }
   .pane { padding-top: 8px }
   .pane figcaption { font-size: 12px }
   .cutaway { padding-inline: 2px }
@@ -126,4 +127,9 @@ main { display: grid; grid-template-columns: minmax(0, 1fr) }
   .facts { display: none }
   .steps { gap: 2px }
   .length { font-size: 30px }
+}
+
+/* On a narrow or an upright one, the panel goes below the scenery. */
+@media (max-width: 660px), (orientation: portrait) {
+  .screen { grid-template: max(300px, 48svh) 1fr / minmax(0, 1fr) }
 }

@@ -22,7 +22,7 @@ text { fill: #7a6444; font-size: 8px; font-weight: 700; letter-spacing: 0.08em }
 .foam { fill: none; stroke: #c48f56; stroke-width: 2.5 }
 .china, .handle { fill: none; stroke: #2c4a8a; stroke-width: 5; stroke-linecap: round }
 
-@media (max-width: 760px) {
+@media (max-width: 760px), (max-height: 560px) {
   .mug { bottom: 6px; max-width: 110px }
   p { padding: 2px 0; font-size: 11px }
 }

@@ -18,7 +18,7 @@
 .clamps path { fill: none; stroke: #7484b3; stroke-width: 4; stroke-linecap: round }
 .clamps text { fill: var(--yours); font-size: 19px; font-weight: 700; text-anchor: middle }
 
-@media (max-width: 760px) {
+@media (max-width: 760px), (max-height: 560px) {
   .mark { font-size: 21px }
   .clamps text { font-size: 24px }
 }

@@ -100,7 +100,7 @@ view Blowing(replay: Replay, tick: Int, on.skip) {
 
 // One of the two towers that ride out the storm.
 view Rider(tower: Tower, pose: Pose, has_pendulum: Bool) {
-  live caption = if has_pendulum { "With your pendulum" } else { "With no pendulum" }
+  live caption = if has_pendulum { "Your pendulum" } else { "No pendulum" }
 
   <figure class="pane" class.damped={has_pendulum} class.bare={not has_pendulum}>
     <figcaption>{@caption}</figcaption>

@@ -6,6 +6,6 @@ polyline { fill: none; stroke-linejoin: round; vector-effect: non-scaling-stroke
 .bare { stroke: var(--bare); stroke-width: 1.4 }
 .damped { stroke: var(--yours); stroke-width: 2.4 }
 
-@media (max-width: 760px), (max-height: 680px) {
+@media (max-width: 760px), (max-height: 680px), (orientation: portrait) {
   svg { height: 84px }
 }
