@@ -80,7 +80,7 @@ main { display: grid; grid-template-columns: minmax(0, 1fr) }
 .panel > p { color: var(--soft-ink) }
 .panel progress { width: 100%; accent-color: var(--yours) }
 .panel footer { display: flex; flex-direction: column-reverse; gap: 8px; margin-top: auto; text-align: center }
-.panel footer:has(.ghost) { flex-direction: row-reverse; align-items: center }
+.panel footer:has(.ghost) { flex-flow: row-reverse wrap; align-items: center }
 .panel footer:has(.ghost) .step { flex: 1 }
 .panel small { color: var(--soft-ink) }
 
@@ -131,5 +131,5 @@ main { display: grid; grid-template-columns: minmax(0, 1fr) }
 
 /* On a narrow or an upright one, the panel goes below the scenery. */
 @media (max-width: 660px), (orientation: portrait) {
-  .screen { grid-template: max(300px, 48svh) 1fr / minmax(0, 1fr) }
+  .screen { grid-template: clamp(300px, 48svh, 430px) 1fr / minmax(0, 1fr) }
 }

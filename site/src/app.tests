@@ -13,10 +13,11 @@ test "Start leads to the first of ten towers" {
 test "a whole game, from Start to the chart and on to new towers" {
   tab = open_tab("/")
   tab.click("Start")
-  var names = List<Text>(), total = 0
+  var names = List<Text>(), notes = Set<Text>(), total = 0
   for number in 1..=10 {
     expect tab.is_visible("Tower {number} of 10")
     names.extend(tab.texts(css("h2")))
+    notes.add(tab.texts(css("aside"))[0])
     tab.click("I’ve got it")
     tab.type("Cable length", "40")
     tab.click("Lock the cable")
@@ -25,7 +26,7 @@ test "a whole game, from Start to the chart and on to new towers" {
     tab.click(if number < 10 { "Next tower" } else { "See your chart" })
   }
 
-  expect tab.texts(css("tbody td:nth-child(2)")) == names
+  expect tab.texts(css("tbody td:nth-child(2)")) == names and notes.size == 10
   expect tab.texts(css(".total strong")) == ["{total}"]
   expect tab.texts(css("h2")) == ["Slow towers need longer cables"]
   tab.click("Play ten new towers")

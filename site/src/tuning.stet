@@ -1,5 +1,6 @@
 // The screen for a tower that has no answer yet. The player watches it, and then pays out cable.
 import icons { Icon }
+import ./aside { Aside }
 import ./building { Building }
 import ./heading { TowerHeading }
 import ./pose { Pose, watch_seconds }
@@ -81,7 +82,11 @@ pub view Tuning(tower: Tower, index: Int, on.lock: Cable) {
     <section class="panel">
       <TowerHeading tower={tower} index={index}/>
       if @is_watching {
-        <Watching seconds={@clock.seconds} on.done={@is_watching = false}/>
+        <Watching seconds={@clock.seconds}/>
+        <Aside index={index}/>
+        <footer>
+          <button class="step" autofocus on.click={@is_watching = false}>"I’ve got it"</button>
+        </footer>
       } else {
         <WinchControls
           tower={tower}
@@ -89,6 +94,7 @@ pub view Tuning(tower: Tower, index: Int, on.lock: Cable) {
           on.pay_out={pay_out(value)}
           on.enter={if @can_lock { on.lock(@cable) }}
         />
+        <Aside index={index}/>
         <footer>
           <button class="step" disabled={not @can_lock} on.click={on.lock(@cable)}>
             <Icon name={icons.lock}/>
@@ -103,13 +109,10 @@ pub view Tuning(tower: Tower, index: Int, on.lock: Cable) {
   </div>
 }
 
-view Watching(seconds: F64, on.done) {
+view Watching(seconds: F64) {
   <h3>"Feel its rhythm"</h3>
   <p>"How long does it take to sway there and back? Count, hum or nod along."</p>
   <progress aria-label="Time watched" max={watch_seconds} value={seconds}></progress>
-  <footer>
-    <button class="step" autofocus on.click={on.done()}>"I’ve got it"</button>
-  </footer>
 }
 
 view WinchControls(tower: Tower, cable: Cable, on.pay_out: Int, on.enter) {
