@@ -28,11 +28,7 @@ pub view Building(tower: Tower, pose: Pose, label: Str, has_pendulum: Bool = tru
         <path class="shade" d={slice.shade}/>
       </g>
     }
-    <g
-      class="roof"
-      data-lean={@lean.to_fixed(1)}
-      transform="translate({@lean.to_fixed(2)} {-@height})"
-    >
+    <g class="roof" transform="translate({@lean.to_fixed(2)} {-@height})">
       <g transform="skewX({(-1.7 * @lean / @height).to_degrees().to_fixed(2)})">
         <path class="crown" d={@crown.0}/>
         <circle class="beacon" cy={-@crown.1} r="2.6"/>

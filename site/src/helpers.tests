@@ -19,6 +19,13 @@ pub fn number_in(tab: BrowserTab, selector: Str, attribute: Str) -> F64 {
   tab.attribute(css(selector), attribute)?.to_float() else panic("{selector} has no {attribute}")
 }
 
+// The first number in an element's transform, which is how far it has slid right or turned.
+pub fn moved_by(tab: BrowserTab, selector: Str) -> F64 {
+  transform = tab.attribute(css(selector), "transform") else panic("{selector} has no transform")
+  words = transform.replace("(", " ").replace(")", " ").split(' ').list()
+  words[1].to_float() else panic("{transform} has no number")
+}
+
 pub fn weight_is_still(tab: BrowserTab) -> Bool {
   tab.attribute(css(".weight"), "transform") == "rotate(0.00)"
 }

@@ -2,7 +2,7 @@
 // seconds and solved by the Runge-Kutta method.
 import sim { always }
 import test_tabs { BrowserTab, becomes_true, css, open_tab, wait }
-import ./helpers { known_game, lock_first_tower, number_in, open_game, weight_is_still }
+import ./helpers { known_game, lock_first_tower, moved_by, number_in, open_game, weight_is_still }
 
 with test_tabs
 
@@ -18,10 +18,15 @@ test "the towers and the weight are where the physics puts them, 36 seconds into
   tab.set_frame_rate(100)
   expect tab.has_text(css(".panel"), "shown at 3× speed")
   wait(12s)
-  expect number_in(tab, ".bare .roof", "data-lean").is_near(6.0 * 6.24, 2.5)
-  expect number_in(tab, ".damped .roof", "data-lean").is_near(6.0 * 4.85, 2.5)
+  expect moved_by(tab, ".bare .roof").is_near(6.0 * 6.24, 2.5)
+  expect moved_by(tab, ".damped .roof").is_near(6.0 * 4.85, 2.5)
   expect not weight_is_still(tab)
-  expect tab.attribute(css(".weight"), "transform")?.starts_with("rotate(4.") == true
+  expect moved_by(tab, ".weight").is_near(4.78, 0.5)
+
+  // Near the right of its sway, the bare tower's coffee has climbed the right of its mug.
+  wave = tab.attribute(css(".bare .foam"), "d") else panic("there's no coffee")
+  numbers = wave.split(' ').list().filter_map(word => word.to_float())
+  expect numbers[1] > -2.0 and numbers[7] < -40.0
   expect tab.count(css(".bare .peephole")) == 0 and tab.count(css(".damped .peephole")) == 1
 }
 
@@ -93,13 +98,13 @@ test "afterward, the best pendulum keeps the tower's time and a long one falls b
   tab.set_frame_rate(100)
   tab.click("Skip to the result")
   expect tab.attribute(css(".weight"), "transform") == "rotate(7.37)"
-  lean = number_in(tab, ".bare .roof", "data-lean")
+  lean = moved_by(tab, ".bare .roof")
 
   // In 3.8 s the tower and the best pendulum come back, while 14 m of cable only gets across.
   wait(3810ms)
-  expect number_in(tab, ".bare .roof", "data-lean").is_near(lean, 0.2)
-  expect tab.attribute(css(".best-weight"), "transform")?.starts_with("rotate(25.7") == true
-  expect tab.attribute(css(".weight"), "transform")?.starts_with("rotate(-7.3") == true
+  expect moved_by(tab, ".bare .roof").is_near(lean, 0.2)
+  expect moved_by(tab, ".best-weight").is_near(25.75, 0.05)
+  expect moved_by(tab, ".weight").is_near(-7.35, 0.05)
 }
 
 test "Replay runs the same storm from the start, and gives the same result" {

@@ -1,6 +1,6 @@
 import sim { always }
 import test_tabs { css, wait }
-import ./helpers { known_game, number_in, open_game, weight_is_still }
+import ./helpers { known_game, moved_by, open_game, weight_is_still }
 
 with test_tabs
 
@@ -10,15 +10,15 @@ test "the tower rocks at its true speed for twelve seconds, and then stands stil
 
   // A swing takes 3.8 s, so the roof is furthest left at 2.85 s, and furthest right at 4.75 s.
   wait(2850ms)
-  expect number_in(tab, ".roof", "data-lean").is_near(-30.0, 0.5)
+  expect moved_by(tab, ".roof").is_near(-30.0, 0.5)
   wait(950ms)
-  expect number_in(tab, ".roof", "data-lean").is_near(0.0, 5.0)
+  expect moved_by(tab, ".roof").is_near(0.0, 5.0)
   wait(950ms)
-  expect number_in(tab, ".roof", "data-lean").is_near(30.0, 0.5)
+  expect moved_by(tab, ".roof").is_near(30.0, 0.5)
   wait(7s)
   expect tab.is_visible("Feel its rhythm")
   wait(500ms)
-  expect tab.is_visible("Pay out cable") and number_in(tab, ".roof", "data-lean") == 0.0
+  expect tab.is_visible("Pay out cable") and moved_by(tab, ".roof") == 0.0
 }
 
 test "the weight hangs still through watching, paying out and watching again" {
