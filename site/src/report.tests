@@ -17,6 +17,8 @@ test "a player who thinks in straight lines is shown so" {
   expect tab.count(css(`.miss[x1="167.2"][x2="158.4"][y1="235.2"]`)) == 1
   expect tab.count(css(`.target[cx="475.2"][cy="78.4"]`)) == 1
 
+  expect tab.texts(css(`.tick[y="117"], .tick[x="264"]`)) == ["6", "6"]
+
   // At 6 s, the player's line is at 6 m, a real pendulum at 8.95 m, and the straight line at 3 m.
   expect tab.count(css(`.trend[points*=" 264,112 "]`)) == 1
   expect tab.count(css(`.truth[points*=" 393.6,112 "]`)) == 1

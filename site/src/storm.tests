@@ -21,6 +21,7 @@ test "the towers and the weight are where the physics puts them, 36 seconds into
   expect moved_by(tab, ".bare .roof").is_near(6.0 * 6.24, 2.5)
   expect moved_by(tab, ".damped .roof").is_near(6.0 * 4.85, 2.5)
   expect not weight_is_still(tab)
+  expect tab.attribute(css(".weight .cable"), "d") == "M 0 0 V 231.0"
   expect moved_by(tab, ".weight").is_near(4.78, 0.5)
 
   // Near the right of its sway, the bare tower's coffee has climbed the right of its mug.
@@ -145,4 +146,13 @@ test "a double click takes one step, and the next tower starts afresh" {
   expect tab.is_visible("Tower 2 of 10") and tab.is_visible("Feel its rhythm")
   tab.click("I’ve got it")
   expect tab.texts(css(".length")) == ["0.7 m"] and tab.is_disabled("Lock the cable")
+}
+
+test "the trace shows each gust, and is uncovered as the storm goes by" {
+  tab = lock_first_tower(70)
+
+  // The first gust, of strength 91, peaks at tick 90, and the strip has nine ticks to a unit.
+  expect tab.count(css(`.gusts[points*=" 10.0,4.0 "]`)) == 2
+  wait(7600ms)
+  expect number_in(tab, "#so-far rect", "width").is_near(160.0, 3.0)
 }

@@ -50,6 +50,8 @@ test "the winch must be touched before locking, and stops at both ends of the sh
   tab.click("Longer")
   expect tab.texts(css(".length")) == ["14.0 m"]
   expect tab.attribute(css(".weight .cable"), "d") == "M 0 0 V 462.0"
+  expect tab.texts(css(".clamps text")) == ["14.0 m"]
+  expect tab.texts(css(`.mark[y="467"]`)) == ["14"]
 }
 
 test "the weight follows a drag down the ruler, until it's let go" {
@@ -63,7 +65,7 @@ test "the weight follows a drag down the ruler, until it's let go" {
   tab.point_at(css(".hollow"), 20.0, hollow.height * 0.6)
   tab.pointer_up()
   tab.point_at(css(".hollow"), 20.0, 10.0)
-  expect tab.texts(css(".length")) == ["9.0 m"]
+  expect tab.texts(css(".length")) == ["9.0 m"] and tab.value("Cable length") == "90"
 }
 
 test "a press that just misses the end of a second watch doesn't lock the cable" {
