@@ -26,8 +26,7 @@ action ask_to_start_over() {
 }
 
 view Page() {
-  // Each screen focuses its main button, so an Enter that was held down would race through them.
-  <div class="app dark" on.keydown.enter={if event.repeat { event.prevent_default() }}>
+  <div class="app dark">
     <header>
       <h1>"Match the Tower’s Sway"</h1>
       if session.current is some(played) {
