@@ -15,7 +15,7 @@ It's written in Stet, whose pages are experimental, and it has only been tried i
 
 **The best cable is worked out for each tower, and always fits inside its shaft.**
 - Proved: it's the schoolbook length, g·T²/4π², to the nearest 10 cm, and a slower tower always gets a longer one. The weight hangs clear of the floor, and the winch can go both shorter and longer. No locked cable is too long for its shaft either.
-- Only tested: that it really calms the storm best. With one storm for each of the 50 periods, no other cable cuts the sway by a quarter of a percentage point more.
+- Only tested: that it really calms the storm best. With one storm for each of the 50 periods, no other cable cuts the sway by a quarter of a percentage point more. And the best cable spills no coffee, whatever the gusts' strengths.
 
 **Both replays get the identical list of gusts.**
 - Proved: at every tick, both runs record the push that the tower's one list of gusts gives, and the two poses made for a tick have the same wind.

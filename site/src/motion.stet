@@ -20,7 +20,7 @@ const gust_in_gravities = 0.02
 
 // A full mug has a depth of 1. This is the height of its rim, and how far up its side the coffee
 // climbs for each unit of acceleration.
-pub const mug_rim = 1.28
+pub const mug_rim = 1.3
 pub const slosh_per_jolt = 0.1
 
 // One moment of a storm. Sway, angle and slosh are positive to the right.

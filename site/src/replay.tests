@@ -1,3 +1,4 @@
+import math
 import ./game { Game }
 import ./timing { Period, shortest_cable }
 
@@ -41,4 +42,23 @@ test "points fall away on both sides of the best cable" {
   points = [best / 4, best / 2, best, best * 3 / 2, best * 2].map(c => outcome_of(7, c).points)
   expect points[0] < points[1] < points[2] and points[2] > points[3] > points[4]
   expect points[2] == 100
+}
+
+// The motion is linear, so the worst storm for each tick can be put together from single gusts.
+test "the best cable spills nothing, whatever the gusts' strengths" {
+  period = each(timing.quickest_period..=timing.slowest_period)
+  tower = tower_with(1, period)
+  alone = tower.gusts.map(gust => {
+    ride_with(Tower { ..tower, gusts: [wind.Gust { ..gust, strength: 100 }] }, tower.best_cable())
+  })
+
+  var worst = 0.0
+  for tick in 0..storm_ticks {
+    for side in [-1.0, 1.0] {
+      sloshes = alone.map(frames => side * frames[tick].slosh)
+      worst = max(worst, math.sum_of(sloshes, slosh => max(slosh, 0.4 * slosh)))
+    }
+  }
+
+  expect 1.0 + worst < motion.mug_rim
 }

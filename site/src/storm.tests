@@ -45,7 +45,7 @@ test "both towers are shown the same wind at every frame" {
 }
 
 test "the mugs start full, and end as the storm leaves them" {
-  (cable, left, peak) = each((20, 78.4, 5.18), (36, 100.0, 2.30), (70, 72.4, 5.37))
+  (cable, left, peak) = each((20, 80.4, 5.18), (36, 100.0, 2.30), (70, 74.4, 5.37))
   tab = lock_first_tower(cable)
   expect tab.texts(css(".mug strong")) == ["100%", "100%"]
   wait(15s)
@@ -55,7 +55,7 @@ test "the mugs start full, and end as the storm leaves them" {
 
   // The page rounds to a whole percent, and its coarser steps in time are good to a fifth of one.
   mugs = tab.texts(css(".mug strong")).filter_map(text => text.strip_suffix("%")?.to_float())
-  expect mugs[0] == 54.0 and mugs[1].is_near(left, 0.7)
+  expect mugs[0] == 56.0 and mugs[1].is_near(left, 0.7)
   expect peak_of(tab, ".bare").is_near(7.38, 0.1) and peak_of(tab, ".damped").is_near(peak, 0.1)
 }
 
