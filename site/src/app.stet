@@ -9,8 +9,10 @@ import ./storm { Storm }
 import ./tuning { Tuning }
 import ./welcome { Welcome }
 
-// A game is thrown away only if the player has agreed to it.
+// A game in play is thrown away only if the player has agreed to it. The only other way to save is
+// `session.make`, which loses nothing.
 claim before session.abandon() { dialog.confirm returned true }
+claim never uses Storage.set except [session.make, session.abandon]
 
 action ask_to_start_over() {
   skip if running
@@ -54,13 +56,13 @@ view Playing(game: Game) {
       key={tower}
       tower={tower}
       index={game.at}
-      on.lock={session.lock(game.at, value)}
+      on.lock={session.lock(game, value)}
     />
     :locked(answer) => <Storm
       key={answer}
       answer={answer}
       index={game.at}
-      on.leave={session.leave(game.at)}
+      on.leave={session.leave(game)}
     />
     :over => <Report answers={game.answers()} on.again={session.start()}/>
   }

@@ -30,6 +30,7 @@ pub type Answer { pub readonly tower: Tower, pub readonly cable: Cable }
 pub type Stage = open(Tower) | locked(Answer) | over
 
 pub fn Game.new(seed: Int) -> Game {
+  claim result.towers == tower.invent_skyline(seed)
   claim result.at == 0 and result.cables.is_empty()
 
   Game { towers: tower.invent_skyline(seed), cables: [], at: 0 }

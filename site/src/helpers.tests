@@ -9,7 +9,7 @@ pub fn known_game() -> Game { Game(7) }
 
 pub fn open_game(played: Game) -> BrowserTab {
   tab = open_blank_tab()
-  tab.store(:local, "tower-sway", "\{\"game\":{json.encode(played)}}")
+  tab.store(:local, "tower-sway", save_text(played))
   tab.visit("/")
   tab.set_frame_rate(10)
   tab
@@ -50,4 +50,14 @@ pub fn played_by(meters_for: fn(F64) -> F64, seed: Int = 7, towers: Int = 10) ->
   }
 
   played
+}
+
+data Save { game: Game? }
+Save is json.Json
+
+pub fn save_text(played: Game) -> Text { json.encode(Save { game: played }) }
+
+pub fn saved_game(tab: BrowserTab) -> Game {
+  text = tab.stored(:local, "tower-sway") else panic("nothing is saved")
+  json.try_decode<Save>(text)?.game else panic("no game is saved")
 }

@@ -3,6 +3,7 @@
 import json { Json }
 import storage
 import ./game { Game }
+import ./moves { Move }
 import ./timing { Cable }
 
 data Saved { game: Game? = none }
@@ -11,17 +12,12 @@ Saved is Json
 live saved = storage.slot("tower-sway", Saved {})
 pub live current = @saved.value.game
 
-pub fn start() {
-  seed = Random.below(1_000_000_000)
-  @saved.change(it => it.game = Game(seed))
-}
+// This does nothing while a game is in play.
+pub fn start() { make(:start(Random.below(1_000_000_000))) }
+
+pub fn lock(seen: Game, cable: Cable) { make(:lock(seen, cable)) }
+pub fn leave(seen: Game) { make(:leave(seen)) }
+
+fn make(move: Move) { @saved.change(it => moves.make(edit it.game, move)) }
 
 pub fn abandon() { @saved.change(it => it.game = none) }
-
-pub fn lock(index: Int, cable: Cable) {
-  @saved.change(it => if edit it.game is some(played) { played.lock(index, cable) })
-}
-
-pub fn leave(index: Int) {
-  @saved.change(it => if edit it.game is some(played) { played.leave(index) })
-}

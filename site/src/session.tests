@@ -1,0 +1,42 @@
+// A tab that's frozen doesn't hear what other tabs save, so it can offer moves that are out of
+// date.
+import test_tabs { BrowserTab, css, open_tab }
+import ./helpers { known_game, open_game, played_by, save_text, saved_game }
+
+with test_tabs
+
+fn save_unheard(tab: BrowserTab, played: Game) {
+  tab.store(:local, "tower-sway", save_text(played), is_heard: false)
+}
+
+test "a tab that's out of date joins the game in play, and doesn't start another" {
+  is_on_chart = each(false, true)
+  tab = if is_on_chart { open_game(played_by(_ => 4.0, seed: 8)) } else { open_tab("/") }
+  in_play = played_by(_ => 4.0, towers: 3)
+  save_unheard(tab, in_play)
+  tab.click(if is_on_chart { "Play ten new towers" } else { "Start" })
+  expect saved_game(tab) == in_play
+  expect tab.is_visible("Tower 4 of 10")
+}
+
+test "a tab that's out of date can't lock its cable for another game's tower" {
+  tab = open_game(known_game())
+  tab.click("I’ve got it")
+  tab.type("Cable length", "36")
+  save_unheard(tab, Game(8))
+  tab.click("Lock the cable")
+  expect saved_game(tab) == Game(8)
+  expect tab.is_visible("Feel its rhythm")
+}
+
+test "a tab that's out of date can't change a locked cable" {
+  tab = open_game(known_game())
+  tab.click("I’ve got it")
+  tab.type("Cable length", "36")
+  var locked = known_game()
+  locked.lock(0, 20)
+  save_unheard(tab, locked)
+  tab.click("Lock the cable")
+  expect saved_game(tab) == locked
+  expect tab.has_text(css(".panel"), "locked at 2.0 m")
+}
