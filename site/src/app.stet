@@ -14,6 +14,13 @@ import ./welcome { Welcome }
 claim before session.abandon() { dialog.confirm returned true }
 claim never uses Storage.set except [session.make, session.abandon]
 
+// Each game's towers are drawn by lot, since the player has seen the answers to the last game's.
+claim before session.make(move) {
+  if move is :start(seed) {
+    any Random.below(choices) returned drawn { drawn == seed and choices >= 1_000_000_000 }
+  }
+}
+
 action ask_to_start_over() {
   skip if running
 

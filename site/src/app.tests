@@ -1,6 +1,8 @@
 import sim { always }
 import test_tabs { css, open_tab }
-import ./helpers { known_game, lock_first_tower, open_game, played_by, weight_is_still }
+import ./helpers {
+  known_game, lock_first_tower, open_game, played_by, save_text, saved_game, weight_is_still,
+}
 
 with test_tabs
 
@@ -53,6 +55,27 @@ test "starting over asks first" {
   tab.click("Yes, start over")
   tab.click("Start")
   expect tab.is_visible("Tower 1 of 10")
+}
+
+test "starting again always brings new towers, after a reload or from the chart too" {
+  tab = open_tab("/")
+  var games = List<Game>()
+  for round in 0..4 {
+    tab.click("Start")
+    games.push(saved_game(tab))
+    tab.click("Start over")
+    tab.click("Yes, start over")
+    if round % 2 == 1 { tab.reload() }
+  }
+
+  for _ in 0..2 {
+    tab.store(:local, "tower-sway", save_text(played_by(_ => 4.0)))
+    tab.click("Play ten new towers")
+    games.push(saved_game(tab))
+  }
+
+  games.push(known_game())
+  expect Set.of(games.map(game => game.towers.map(tower => tower.period).sorted())).size == 7
 }
 
 test "a damaged save leads to the first screen" {
