@@ -2,10 +2,13 @@
 import icons { Icon }
 import widgets/dialog
 import ./game { Game }
+import ./motion
 import ./progress { Progress }
+import ./replay { Replay }
 import ./report { Report }
 import ./session
 import ./storm { Storm }
+import ./timing
 import ./tuning { Tuning }
 import ./welcome { Welcome }
 
@@ -20,6 +23,17 @@ claim before session.make(move) {
     any Random.below(choices) returned drawn { drawn == seed and choices >= 1_000_000_000 }
   }
 }
+
+// Nothing can be tried out first. A storm is only run for an Answer, and a cable is only locked in
+// the saved game, so no screen can get an Answer from a copy.
+claim never uses motion.ride_out except [Replay.new, Replay.outcome]
+claim never uses Game.lock except [session.make]
+
+// The best cable, and any cable's timing, are only worked out by the screens that follow a lock and
+// in scoring an Answer.
+claim never uses timing.best_cable except [Storm, Report, Replay.outcome]
+claim never uses timing.meters_for except [Storm, Report, Replay.new, Replay.outcome]
+claim never uses timing.seconds_for except [Storm, Report]
 
 action ask_to_start_over() {
   skip if running

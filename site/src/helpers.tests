@@ -7,9 +7,11 @@ import ./game { Game }
 // The Needle, which has a 15 m shaft.
 pub fn known_game() -> Game { Game(7) }
 
-pub fn open_game(played: Game) -> BrowserTab {
-  tab = open_blank_tab()
-  tab.store(:local, "tower-sway", save_text(played))
+pub fn open_game(played: Game) -> BrowserTab { open_save(save_text(played)) }
+
+pub fn open_save(text: Str, browser: Str = "tab") -> BrowserTab {
+  tab = open_blank_tab(browser: browser)
+  tab.store(:local, "tower-sway", text)
   tab.visit("/")
   tab.set_frame_rate(10)
   tab

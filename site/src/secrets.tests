@@ -1,0 +1,117 @@
+// Before the lock, the page may give nothing away. These tests play two games side by side, which
+// differ only in what's secret: the period and the gusts of each tower that has no answer yet.
+// Those decide the best cable and the result, so a page that's the same for both has told neither.
+import json { Json }
+import test_tabs { BrowserTab, css, wait }
+import ./game { Game }
+import ./helpers { open_save, played_by, save_text }
+import ./tower { Tower }
+
+with test_tabs
+
+// A Game can't be built from its parts, except by reading a save.
+data Parts { towers: List<Tower>, cables: List<Int>, at: Int }
+Parts is Json
+
+fn with_other_secrets(played: Game) -> Game {
+  var towers = copy played.towers
+  for i in played.cables.size..towers.size {
+    towers[i].period = 20 + (towers[i].period + 5) % 50
+    towers[i].gusts = Game(8).towers[i].gusts
+  }
+
+  parts = Parts { towers, cables: played.cables.map(cable => Int(cable)), at: played.at }
+  json.try_decode<Game>(json.encode(parts)) else panic("that isn't a game")
+}
+
+const attributes = """
+  class style id hidden disabled title role aria-label aria-valuetext aria-description
+  min max step value d points x y x1 y1 x2 y2 cx cy r rx ry width height viewBox
+  fill stroke opacity transform
+  """
+
+// A line for each of those attributes on `path` and on all that's inside it.
+fn markup(tab: BrowserTab, path: Str, names: [Text]) -> List<Text> {
+  var lines: List<Text> = [path]
+  for name in names {
+    if tab.attribute(css(path), name) is some(value) { lines.push("{path} {name}={value}") }
+  }
+
+  children = tab.count(css("{path} > *"))
+  if children == 0 { return lines }
+
+  // Each question takes time, so it only goes on with the names that are used further in.
+  used = names.filter(name => tab.count(css("{path} [{name}]")) > 0)
+  for child in 1..=children {
+    lines.append(markup(tab, "{path} > :nth-child({child})", used))
+  }
+
+  lines
+}
+
+// The page's words and its markup.
+fn all_shown(tab: BrowserTab) -> List<Text> {
+  names = attributes.replace("\n", " ").split(' ').list().map(name => "{name}")
+  ["{tab.title()} {tab.screen()}"] + markup(tab, "body", names)
+}
+
+fn differences(a: BrowserTab, b: BrowserTab) -> List<Text> {
+  (first, second) = (Set.of(all_shown(a)), Set.of(all_shown(b)))
+  var lines = List<Text>()
+  for line in first {
+    if not second.has(line) { lines.push(line) }
+  }
+
+  for line in second {
+    if not first.has(line) { lines.push(line) }
+  }
+
+  lines
+}
+
+fn open_both(played: Game) -> (BrowserTab, BrowserTab) {
+  (open_save(save_text(played)), open_save(save_text(with_other_secrets(played)), browser: "other"))
+}
+
+test "while cable is paid out, the page is the same whatever the best cable and the result are" {
+  set_time_limit(120s)
+  played = played_by(_ => 4.0, towers: 5)
+  bests = [played, with_other_secrets(played)].map(game => game.towers[5].best_cable())
+  (tab, other) = open_both(played)
+  for shown in [tab, other] { shown.click("I’ve got it") }
+  expect differences(tab, other) == []
+  for cable in [bests[0], bests[1], 130] {
+    for shown in [tab, other] { shown.type("Cable length", "{cable}") }
+    wait(2s)
+    expect differences(tab, other) == []
+  }
+
+  // The same comparison does see the secrets once they're out.
+  for shown in [tab, other] {
+    shown.click("Lock the cable")
+    shown.click("Skip to the result")
+  }
+
+  expect differences(tab, other).any(line => line.contains("Best cable"))
+}
+
+test "while a tower is watched, only its lean depends on its period" {
+  set_time_limit(120s)
+  (tab, other) = open_both(played_by(_ => 4.0, towers: 0))
+  for is_again in [false, true] {
+    wait(3s)
+    lines = differences(tab, other)
+    expect not lines.is_empty()
+    for line in lines {
+      (path, _) = line.cut_text(" transform=")
+      expect line.contains(" transform=") and tab.count(css("{path}:is(.building g)")) == 1
+    }
+
+    if is_again { break }
+    for shown in [tab, other] {
+      shown.click("I’ve got it")
+      shown.type("Cable length", "36")
+      shown.click("Watch again")
+    }
+  }
+}
