@@ -1,7 +1,7 @@
 import sim { always }
-import test_tabs { css, open_tab }
+import test_tabs { css, open_tab, wait }
 import ./helpers {
-  known_game, lock_first_tower, open_game, played_by, save_text, saved_game, weight_is_still,
+  known_game, lock_first_tower, open_game, played_by, save_text, saved_game, weights_are_still,
 }
 
 with test_tabs
@@ -10,6 +10,13 @@ test "Start leads to the first of ten towers" {
   tab = open_tab("/")
   tab.click("Start")
   expect tab.is_visible("Tower 1 of 10") and tab.is_visible("Feel its rhythm")
+}
+
+test "no weight swings in the towers on the first screen" {
+  tab = open_tab("/")
+  tab.set_frame_rate(10)
+  expect tab.count(css(".small-weight")) == 3
+  always(() => weights_are_still(tab), () => wait(7s))
 }
 
 test "a whole game, from Start to the chart and on to new towers" {
@@ -117,7 +124,7 @@ test "whatever is pressed, a weight that can still be locked never swings" {
   tab = open_game(known_game())
   tab.set_frame_rate(2)
   always(
-    () => tab.count(css(".clamps")) == 0 or weight_is_still(tab),
+    () => tab.count(css(".clamps")) == 0 or weights_are_still(tab),
     () => tab.run_random_steps(80),
   )
 }

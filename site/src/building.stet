@@ -36,7 +36,7 @@ pub view Building(tower: Tower, pose: Pose, label: Str, has_pendulum: Bool = tru
       if has_pendulum {
         // It stays upright, or a clamped weight would seem to swing as the tower leans.
         <g transform="translate({(-44.0 * @lean / @height).to_fixed(2)} 0)">
-          <Peephole angle={pose.frame.angle}/>
+          <Peephole pose={pose}/>
         </g>
       }
     </g>
@@ -44,9 +44,11 @@ pub view Building(tower: Tower, pose: Pose, label: Str, has_pendulum: Bool = tru
 }
 
 // Marks where the shaft is. It isn't to scale.
-view Peephole(angle: F64) {
+view Peephole(pose: Pose) {
+  live angle = pose.frame.angle
+
   <rect class="peephole" x="-12" y="8" width="24" height="36" rx="3"/>
-  <g class="small-weight" transform="translate(0 10) rotate({(-angle).to_degrees().to_fixed(1)})">
+  <g class="small-weight" transform="translate(0 10) rotate({(-@angle).to_degrees().to_fixed(1)})">
     <path d="M 0 0 V 22"/>
     <circle cy="22" r="4.5"/>
   </g>

@@ -28,8 +28,11 @@ pub fn moved_by(tab: BrowserTab, selector: Str) -> F64 {
   words[1].to_float() else panic("{transform} has no number")
 }
 
-pub fn weight_is_still(tab: BrowserTab) -> Bool {
-  tab.attribute(css(".weight"), "transform") == "rotate(0.00)"
+// Whether every weight on the page hangs straight, in a shaft or in a tower's peephole.
+pub fn weights_are_still(tab: BrowserTab) -> Bool {
+  straight = `.weight[transform="rotate(0.00)"], .small-weight[transform$=" rotate(0.0)"]`
+  all = tab.count(css(".weight, .small-weight, .best-weight"))
+  all > 0 and tab.count(css(straight)) == all
 }
 
 // Opens the known game's first tower, and locks this many tenths of a meter.

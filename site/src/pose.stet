@@ -14,7 +14,10 @@ pub const watch_seconds = 12.0
 const watched_sway = 5.0
 const fade_seconds = 1.5
 
-pub type Pose { pub readonly frame: Frame }
+// `released_by` is the locked answer that let the weight go.
+pub type Pose { pub readonly frame: Frame, released_by: Answer? = none }
+  // Every function that makes a Pose has to keep this, even one that's added later.
+  claim @frame.angle == 0.0 or @released_by is not none
 
 pub fn Pose.at_rest() -> Pose {
   claim result.frame.angle == 0.0
@@ -42,8 +45,13 @@ pub data Pair { bare: Pose, damped: Pose }
 
 pub fn in_storm(replay: Replay, tick: Tick) -> Pair {
   claim identical(result.bare.frame.push, result.damped.frame.push)
+  claim identical(result.bare.frame, replay.bare[tick])
+  claim identical(result.damped.frame, replay.damped[tick])
 
-  Pair { bare: Pose { frame: replay.bare[tick] }, damped: Pose { frame: replay.damped[tick] } }
+  Pair {
+    bare: Pose { frame: replay.bare[tick], released_by: replay.answer },
+    damped: Pose { frame: replay.damped[tick], released_by: replay.answer },
+  }
 }
 
 // After the storm, everything is let go together and keeps its own true time, so that the player
@@ -52,20 +60,26 @@ pub fn afterward(replay: Replay, seconds: F64) -> Pair {
   answer = replay.answer
   beat = released(answer.tower.seconds(), seconds)
   Pair {
-    bare: settled(replay.bare, beat),
-    damped: settled(replay.damped, beat, angle: free_angle(answer.cable, seconds)),
+    bare: settled(answer, replay.bare, beat),
+    damped: settled(answer, replay.damped, beat, angle: free_angle(answer.cable, seconds)),
   }
 }
 
 // The best pendulum, let go beside the player's.
 pub fn Pose.of_best(answer: Answer, seconds: F64) -> Pose {
-  Pose { frame: Frame { angle: free_angle(answer.tower.best_cable(), seconds) } }
+  Pose {
+    frame: Frame { angle: free_angle(answer.tower.best_cable(), seconds) },
+    released_by: answer,
+  }
 }
 
-fn settled(frames: [Frame], beat: F64, angle: F64 = 0.0) -> Pose {
+fn settled(answer: Answer, frames: [Frame], beat: F64, angle: F64 = 0.0) -> Pose {
   sway = 2.0.sqrt() * typical_sway(frames) * beat
   coffee = frames.last()?.coffee else panic("a storm has frames")
-  Pose { frame: Frame { sway, angle, slosh: sway * slosh_per_jolt / 2.0, coffee } }
+  Pose {
+    frame: Frame { sway, angle, slosh: sway * slosh_per_jolt / 2.0, coffee },
+    released_by: answer,
+  }
 }
 
 fn free_angle(cable: Cable, seconds: F64) -> F64 {

@@ -2,7 +2,7 @@
 // seconds and solved by the Runge-Kutta method.
 import sim { always }
 import test_tabs { BrowserTab, becomes_true, css, open_tab, wait }
-import ./helpers { known_game, lock_first_tower, moved_by, number_in, open_game, weight_is_still }
+import ./helpers { known_game, lock_first_tower, moved_by, number_in, open_game, weights_are_still }
 
 with test_tabs
 
@@ -20,9 +20,11 @@ test "the towers and the weight are where the physics puts them, 36 seconds into
   wait(12s)
   expect moved_by(tab, ".bare .roof").is_near(6.0 * 6.24, 2.5)
   expect moved_by(tab, ".damped .roof").is_near(6.0 * 4.85, 2.5)
-  expect not weight_is_still(tab)
+  expect not weights_are_still(tab)
   expect tab.attribute(css(".weight .cable"), "d") == "M 0 0 V 231.0"
   expect moved_by(tab, ".weight").is_near(4.78, 0.5)
+  small = tab.attribute(css(".small-weight"), "transform") else panic("there's no small weight")
+  expect small.cut_text("rotate(").1?.strip_suffix(")")?.to_float()?.is_near(4.78, 0.5) == true
 
   // Near the right of its sway, the bare tower's coffee has climbed the right of its mug.
   wave = tab.attribute(css(".bare .foam"), "d") else panic("there's no coffee")

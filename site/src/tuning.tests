@@ -1,6 +1,6 @@
 import sim { always }
-import test_tabs { css, wait }
-import ./helpers { known_game, moved_by, open_game, weight_is_still }
+import test_tabs { BrowserTab, css, wait }
+import ./helpers { known_game, moved_by, open_game, weights_are_still }
 
 with test_tabs
 
@@ -21,10 +21,10 @@ test "the tower rocks at its true speed for twelve seconds, and then stands stil
   expect tab.is_visible("Pay out cable") and moved_by(tab, ".roof") == 0.0
 }
 
-test "the weight hangs still through watching, paying out and watching again" {
+test "both weights hang still through watching, paying out and watching again" {
   tab = open_game(known_game())
   always(
-    () => weight_is_still(tab),
+    () => weights_are_still(tab),
     () => {
       wait(13s)
       tab.type("Cable length", "36")
@@ -36,6 +36,30 @@ test "the weight hangs still through watching, paying out and watching again" {
     },
   )
   expect tab.texts(css(".length")) == ["3.6 m"]
+}
+
+// How many pixels one element's middle is to the right of another's.
+fn off_center(tab: BrowserTab, inner: Str, outer: Str) -> F64 {
+  (a, b) = (tab.bounding_box(css(inner)), tab.bounding_box(css(outer)))
+  (a.x + a.width / 2.0) - (b.x + b.width / 2.0)
+}
+
+// A style, or a transform on what a weight is drawn in, could move it without touching its own.
+test "on the screen itself, both weights stay plumb while the tower rocks and afterward" {
+  tab = open_game(known_game())
+  tab.resize(1280, 800)
+  tab.click("I’ve got it")
+  tab.type("Cable length", "36")
+  tab.click("Watch again")
+  upright = tab.bounding_box(css(".peephole"))
+  for _ in 0..20 {
+    wait(700ms)
+    expect off_center(tab, ".weight circle", ".hollow").is_near(0.0, 0.05)
+    expect off_center(tab, ".small-weight circle", ".peephole").is_near(0.0, 0.05)
+    expect tab.bounding_box(css(".peephole")).width.is_near(upright.width, 0.05)
+  }
+
+  expect tab.is_visible("Pay out cable")
 }
 
 test "the winch must be touched before locking, and stops at both ends of the shaft" {
@@ -103,5 +127,5 @@ test "a drag stops at the floor of the shaft, and ends if the browser cancels it
   tab.pointer_down()
   tab.fire_event(css(".shaft"), "pointercancel")
   tab.point_at(css(".hollow"), 20.0, 100.0)
-  expect tab.texts(css(".length")) == ["14.0 m"] and weight_is_still(tab)
+  expect tab.texts(css(".length")) == ["14.0 m"] and weights_are_still(tab)
 }
