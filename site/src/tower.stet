@@ -61,6 +61,7 @@ pub fn Tower.seconds(self) -> F64 { timing.from_tenths(@period) }
 
 pub fn invent_skyline(seed: Int) -> List<Tower> {
   claim result.size == tower_count
+  claim every invented in result { wind.is_on_schedule(invented.gusts) }
 
   var rng = random.new(seed), towers = List<Tower>()
   var designs: List<Design> = copy Design.all

@@ -27,7 +27,15 @@ pub Gust is Json
 
 pub type Gusts = List<Gust> where not it.is_empty()
 
+// The game's storms differ only in their gusts' strengths. The tests of every storm rely on that.
+pub spec fn is_on_schedule(gusts: [Gust]) -> Bool {
+  gusts.size == gust_count
+    and every i in 0..gusts.size { gusts[i].start == first_gust_tick + i * ticks_between_gusts }
+}
+
 pub fn invent_gusts(edit rng: Rng) -> Gusts {
+  claim is_on_schedule(result)
+
   var gusts = List<Gust>()
   for index in 0..gust_count {
     start = first_gust_tick + index * ticks_between_gusts
