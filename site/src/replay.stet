@@ -28,7 +28,11 @@ fn ride_with(tower: Tower, cable: Cable) -> List<Frame> {
 }
 
 // A storm would take up to a minute and a half, so it's shown this many times faster.
-pub fn Replay.speed(self) -> Int { (@answer.tower.period + 6) / 13 }
+pub fn Replay.speed(self) -> Int {
+  claim 2 <= result <= 5
+
+  (@answer.tower.period + 6) / 13
+}
 
 // How far the storm has got after it has been shown for this long, or none once it's over.
 pub fn Replay.tick_at(self, seconds: F64) -> Tick? {

@@ -24,9 +24,17 @@ pub fn meters_for(seconds: F64) -> F64 { gravity * seconds * seconds / (tau * ta
 // The seconds that a pendulum of this length takes to swing there and back.
 pub fn seconds_for(meters: F64) -> F64 { tau * (meters / gravity).sqrt() }
 
+// Whether a cable is g·T²/4π², to the nearest 10 cm. It's written out afresh, so that a slip in the
+// functions above can't change the rule along with the code.
+pub spec fn is_schoolbook_length(cable: Cable, period: Period) -> Bool {
+  seconds = F64(period) / 10.0
+  (F64(cable) / 10.0 - 9.81 * seconds * seconds / 39.47841760435743).abs() <= 0.05
+}
+
 // The cable that swings in time with a tower, to the nearest notch of the winch.
 pub fn best_cable(period: Period) -> Cable {
   claim (from_tenths(result) - meters_for(from_tenths(period))).abs() <= 0.0501
+  claim is_schoolbook_length(result, period)
 
   // The factor is g / 4π², in millionths of these units.
   (24_849 * period * period + 500_000) / 1_000_000

@@ -41,6 +41,7 @@ pub fn Tower.longest_cable(self) -> Cable { @shaft - weight_room }
 
 pub fn Tower.best_cable(self) -> Cable {
   claim (timing.from_tenths(result) - timing.meters_for(@seconds())).abs() <= 0.0501
+  claim timing.is_schoolbook_length(result, @period)
 
   // The weight hangs clear of the floor, and the player has room to be wrong in both directions.
   claim result + weight_room < @shaft

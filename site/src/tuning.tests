@@ -1,5 +1,6 @@
 import sim { always }
 import test_tabs { BrowserTab, css, wait }
+import ./game { Game }
 import ./helpers { known_game, moved_by, open_game, weights_are_still }
 
 with test_tabs
@@ -76,6 +77,23 @@ test "the winch must be touched before locking, and stops at both ends of the sh
   expect tab.attribute(css(".weight .cable"), "d") == "M 0 0 V 462.0"
   expect tab.texts(css(".clamps text")) == ["14.0 m"]
   expect tab.texts(css(`.mark[y="467"]`)) == ["14"]
+}
+
+test "on the longest cable, the weight is drawn clear of the floor and inside the picture" {
+  depth = each(140, 150, 160)
+  seed = List.filled_by(50, i => i).first_where(i => Game(i).towers[0].shaft == depth)
+    else panic("no game starts with that shaft")
+  tab = open_game(Game(seed))
+  tab.resize(1280, 800)
+  tab.click("I’ve got it")
+  tab.press("end")
+  expect tab.value("Cable length") == "{depth - 10}"
+  [weight, floor, edge] = [".weight circle", ".hollow", ".shaft"].map(selector => {
+    box = tab.bounding_box(css(selector))
+    box.y + box.height
+  }) else panic("there are three")
+
+  expect weight < floor < edge
 }
 
 test "the weight follows a drag down the ruler, until it's let go" {
