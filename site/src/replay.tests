@@ -45,6 +45,28 @@ test "points fall away on both sides of the best cable" {
   expect points[2] == 100
 }
 
+test "the points are the cut as a share of the best cable's" (seed: Int, length: u8) {
+  tower = Game(seed).towers[0]
+  cable = each(shortest_cable, tower.fit(length), tower.best_cable(), tower.longest_cable())
+  bare = typical_sway(ride_out(tower.gusts, none))
+  saved = bare - typical_sway(ride_with(tower, cable))
+  most = bare - typical_sway(ride_with(tower, tower.best_cable()))
+  outcome = outcome_of(seed, cable)
+  expect F64(outcome.points).is_near((100.0 * saved / most).clamp(0.0, 100.0), 0.5)
+  expect F64(outcome.cut).is_near(100.0 * saved / bare, 0.5)
+  expect F64(outcome.best_cut).is_near(100.0 * most / bare, 0.5)
+}
+
+test "a storm of twelve swings is shown at the speed that the page states" (seed: Int) {
+  var played = Game(seed)
+  played.lock(0, 30)
+  replay = Replay(played.answers()[0])
+  seconds = 12.0 * F64(played.towers[0].period) / 10.0 / F64(replay.speed())
+  expect replay.tick_at(0.0) == 0 and replay.tick_at(seconds / 2.0 + 1e-6) == storm_ticks / 2
+  expect replay.tick_at(seconds - 1e-6) == storm_ticks - 1
+    and replay.tick_at(seconds + 1e-6) is none
+}
+
 // The motion is linear, so the worst storm for each tick can be put together from single gusts.
 test "the best cable spills nothing, whatever the gusts' strengths" {
   period = each(timing.quickest_period..=timing.slowest_period)

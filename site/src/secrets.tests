@@ -115,3 +115,22 @@ test "while a tower is watched, only its lean depends on its period" {
     }
   }
 }
+
+test "a watch that runs out by itself leaves nothing on the page to go by" {
+  set_time_limit(120s)
+  (tab, other) = open_both(played_by(_ => 4.0, towers: 0))
+  wait(14s)
+  expect tab.is_visible("Pay out cable")
+  expect differences(tab, other) == []
+}
+
+test "one tower's storm and result say nothing about the towers to come" {
+  set_time_limit(120s)
+  var played = played_by(_ => 4.0, towers: 5)
+  played.lock(5, 40)
+  (tab, other) = open_both(played)
+  wait(1s)
+  expect differences(tab, other) == []
+  for shown in [tab, other] { shown.click("Skip to the result") }
+  expect differences(tab, other) == []
+}
