@@ -40,3 +40,25 @@ test "a tab that's out of date can't change a locked cable" {
   expect saved_game(tab) == locked
   expect tab.has_text(css(".panel"), "locked at 2.0 m")
 }
+
+test "if storage fills up during a game, the player is told and their locked cables stay locked" {
+  tab = open_game(known_game())
+  tab.set_storage_full(true)
+  for number in 1..=2 {
+    tab.click("I’ve got it")
+    tab.type("Cable length", "20")
+    tab.click("Lock the cable")
+    expect tab.has_text(css("body"), "couldn't be saved")
+    expect tab.has_text(css(".panel"), "locked at 2.0 m")
+    tab.click("Skip to the result")
+    tab.click("Next tower")
+    expect tab.is_visible("Tower {number + 1} of 10")
+  }
+
+  // The next move that can be saved brings the earlier ones with it.
+  tab.set_storage_full(false)
+  tab.click("I’ve got it")
+  tab.type("Cable length", "30")
+  tab.click("Lock the cable")
+  expect saved_game(tab).cables == [20, 20, 30]
+}
