@@ -13,19 +13,37 @@ It's written in Stet, whose pages are experimental, and it has only been tried i
 
 ## The rules that it keeps
 
+No claim can say what a view draws, so whatever is on the screen is only tested. The claims about the whole page rest on Stet's experimental model of pages.
+
 **The best cable is worked out for each tower, and always fits inside its shaft.**
-- Proved: it's the schoolbook length, g·T²/4π², to the nearest 10 cm, and a slower tower always gets a longer one. The weight hangs clear of the floor, and the winch can go both shorter and longer. No locked cable is too long for its shaft either.
-- Only tested: that it really calms the storm best. With one storm for each of the 50 periods, no other cable cuts the sway by a quarter of a percentage point more. And the best cable spills no coffee, whatever the gusts' strengths.
+- Proved: it's the schoolbook length, g·T²/4π², to the nearest 10 cm, and a slower tower always gets a longer one. It leaves room for the weight above the floor, and the winch can go both shorter and longer. Every locked cable leaves that room too.
+- Only tested: that the weight as it's drawn fits in that room, and that this cable calms the storm as well as any, or very nearly. In every storm that the game can draw:
+  - the best cable cuts 66.5% to 73% of the sway, and spills no coffee;
+  - no other cable cuts 0.4 of a percentage point more. The worst case known is 0.388, for 1.5 m in place of 1.6 m in a tower that takes 2.5 s;
+  - no weight swings into a wall.
+- Those three cover all 50 periods and all of the gusts' strengths, by adding up what each gust does alone. It's proved that the game's storms differ only in those strengths. That the gusts' effects add up is only tested.
 
 **Both replays get the identical list of gusts.**
-- Proved: at every tick, both runs record the push that the tower's one list of gusts gives, and the two poses made for a tick have the same wind.
-- Only tested: that the towers move as that push says they should. The tests compare them with the equations solved on paper, and with figures from a separate simulation.
+- Proved: at every tick, both runs record the push that the tower's one list of gusts gives, and the two poses made for a tick are those runs' frames at that tick.
+- Only tested: the shape of a gust, and that the towers move as that push says they should, one bare and one on the locked cable. The tests compare them with the equations solved on paper, and at every tick with a separate model in meters and seconds.
 
-**The pendulum never swings before the answer is locked.**
-- The drawings get their motion from a `Pose`. Proved: the poses that can be made without an `Answer` have the weight hanging straight, and a game gives an `Answer` only for a cable that it has locked. No move changes or takes back a locked cable.
-- Only tested: that the page draws what the pose says, and that a reload or a second tab doesn't reopen an answer. Starting over brings new towers, and it's proved to ask first.
+**The pendulum never swings before the answer is locked, so it can't be tuned by trial.**
+- Proved: the weight hangs straight in every `Pose` that wasn't given an `Answer`, and a game's `stage` and `answers` give an `Answer` only for a cable that it has locked.
+- Checked by the compiler, for the whole page: a storm is only run by a `Replay`, which needs an `Answer`, and a cable is only locked by a move on the saved game. The functions for the best cable and for a cable's timing are only used by a `Replay`, the storm's screen and the last screen.
+- Those claims wouldn't notice a screen that wrote out the formula again, or read a made-up game from JSON. So tests play two games that differ only in their unanswered towers' periods and gusts. The page's words and some 35 kinds of attribute have to be the same in both, apart from the lean of a tower that's being watched. A tower's number of floors is a loose hint, on purpose.
+- Only tested: that both weights, in the shaft and in the peephole, are drawn as the pose says.
 
-The points, the coffee, the chart and its verdict are only tested.
+**A game in play is never lost without asking, and a locked cable is never changed.**
+- Proved: no move changes a game's towers, or changes or takes back a locked cable, until that game is over. A new game only starts if none is in play, and a cable is only locked if the saved game is still the one that the player saw.
+- Proved: the page only throws a game away after the player has said yes. The compiler checks that nothing else writes to storage but `session.make`, whose one line applies a move to the saved game.
+- Only tested: that line itself, and that a reload or a second tab doesn't reopen an answer, even if that tab is out of date.
+- This depends on the browser's storage. If a lock can't be saved, the page says so and plays on, and a reload before the next save reopens that tower. A browser that's killed can lose its last minute of saves too.
+
+**Starting over brings new towers.**
+- Proved: each game's seed is drawn at random from at least a billion, and the game has that seed's towers.
+- Only tested: that different seeds give different towers. There are only 50 periods, so a new game will usually have a couple that the last game had.
+
+It's also proved that a storm's stated speed is two to five times the true one. That it plays at that speed, and that a tower is watched at its true speed, are only tested. So are the points, the coffee, the chart and its verdict.
 
 ## What's simplified
 
@@ -40,9 +58,11 @@ It's all in site/src.
 
 | Part | Files |
 |-|-|
-| Rules, with no vars or views | `timing`, `wind`, `tower`, `game`, `motion`, `replay`, `pose`, `intuition` |
+| Rules, with no vars or views | `timing`, `wind`, `tower`, `game`, `moves`, `motion`, `replay`, `pose`, `intuition` |
 | State | `session`, `stopwatch` |
 | Screens | `app`, `welcome`, `tuning`, `storm`, `result`, `report`, with `heading`, `progress`, `aside` and `logbook` |
 | Drawings | `scenery`, `architecture`, `building`, `shaft`, `mug`, `sway_trace`, `chart` |
+
+Most tests are beside the file that they test. secrets.tests looks for what the page gives away, model.tests has the separate model, and every_storm.tests has the search of all the gusts' strengths.
 
 The page uses Stet's look, icons, dialog and data table. It leaves out widgets/shortcuts, since its only keys are those of its own buttons and slider. Stet has no part for charts here, so those are plain SVG.
