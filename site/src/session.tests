@@ -62,3 +62,14 @@ test "if storage fills up during a game, the player is told and their locked cab
   tab.click("Lock the cable")
   expect saved_game(tab).cables == [20, 20, 30]
 }
+
+test "a yes to starting over doesn't throw away a game that the player wasn't asked about" {
+  is_heard = each(false, true)
+  tab = open_game(played_by(_ => 4.0, seed: 8))
+  in_play = played_by(_ => 4.0, towers: 3)
+  tab.click("Start over")
+  tab.store(:local, "tower-sway", save_text(in_play), is_heard: is_heard)
+  tab.click("Yes, start over")
+  expect tab.is_visible("Tower 4 of 10")
+  expect saved_game(tab) == in_play
+}
