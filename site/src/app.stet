@@ -12,10 +12,10 @@ import ./timing
 import ./tuning { Tuning }
 import ./welcome { Welcome }
 
-// A game in play is thrown away only if the player has agreed to it. The only other way to save is
-// `session.make`, which loses nothing.
+// A game in play is thrown away only if the player has agreed to it. The only way to save is
+// `session.make`, whose moves never land on a game that the player didn't see.
 claim before session.abandon() { dialog.confirm returned true }
-claim never uses Storage.set except [session.make, session.abandon]
+claim never uses Storage.set except [session.make]
 
 // Each game's towers are drawn by lot, since the player has seen the answers to the last game's.
 claim before session.make(move) {

@@ -73,3 +73,27 @@ test "a yes to starting over doesn't throw away a game that the player wasn't as
   expect tab.is_visible("Tower 4 of 10")
   expect saved_game(tab) == in_play
 }
+
+test "whatever is pressed in a tab that's out of date, the saved game stays as it is" {
+  (towers, is_locked, presses) = each(
+    (3, false, "I’ve got it|Longer|Lock the cable"),
+    (3, true, "Skip to the result|Next tower"),
+    (10, false, "Play ten new towers"),
+    (3, false, "Start over|Yes, start over"),
+    (3, true, "Start over|Yes, start over"),
+    (10, false, "Start over|Yes, start over"),
+  )
+  var seen = played_by(_ => 4.0, towers: towers)
+  if is_locked { seen.lock(towers, 40) }
+
+  // The saved game is either a later moment of the same one, or another that has got as far.
+  (seed, reached) = each((7, 5), (8, 3))
+  var in_play = played_by(_ => 4.0, seed: seed, towers: reached)
+  if each(false, true) { in_play.lock(reached, 40) }
+
+  tab = open_game(seen)
+  save_unheard(tab, in_play)
+  for label in presses.split('|') { tab.click(label) }
+  expect tab.is_visible("Tower {reached + 1} of 10")
+  expect saved_game(tab) == in_play
+}
