@@ -34,9 +34,9 @@ No claim can say what a view draws, so whatever is on the screen is only tested.
 - Only tested: that both weights, in the shaft and in the peephole, are drawn as the pose says.
 
 **A game in play is never lost without asking, and a locked cable is never changed.**
-- Proved: no move changes a game's towers, or changes or takes back a locked cable, until that game is over. A new game only starts if none is in play, and a cable is only locked if the saved game is still the one that the player saw.
-- Proved: the page only throws a game away after the player has said yes. The compiler checks that nothing else writes to storage but `session.make`, whose one line applies a move to the saved game.
-- Only tested: that line itself, and that a reload or a second tab doesn't reopen an answer, even if that tab is out of date.
+- Proved: no move changes a game's towers, or changes or takes back a locked cable, until that game is over or given up. A new game only starts if none is in play. A cable is only locked, and a game only given up, if the saved game is still the one that the move names.
+- Proved: the page only gives a game up after the player has said yes. The compiler checks that nothing else writes to storage but `session.make`, whose one line applies a move to the saved game.
+- Only tested: that line itself, that a move names the game that the player saw, and that a reload or a second tab doesn't reopen an answer, even if that tab is out of date.
 - This depends on the browser's storage. If a lock can't be saved, the page says so and plays on, and a reload before the next save reopens that tower. A browser that's killed can lose its last minute of saves too.
 
 **Starting over brings new towers.**

@@ -14,7 +14,10 @@ import ./welcome { Welcome }
 
 // A game in play is thrown away only if the player has agreed to it. The only way to save is
 // `session.make`, whose moves never land on a game that the player didn't see.
-claim before session.abandon() { dialog.confirm returned true }
+claim before session.make(move) {
+  if move is :abandon(_) { dialog.confirm returned true }
+}
+
 claim never uses Storage.set except [session.make]
 
 // Each game's towers are drawn by lot, since the player has seen the answers to the last game's.
@@ -35,7 +38,7 @@ claim never uses timing.best_cable except [Storm, Report, Replay.outcome]
 claim never uses timing.meters_for except [Storm, Report, Replay.new, Replay.outcome]
 claim never uses timing.seconds_for except [Storm, Report]
 
-action ask_to_start_over() {
+action ask_to_start_over(seen: Game) {
   skip if running
 
   is_sure = await dialog.confirm(
@@ -45,7 +48,7 @@ action ask_to_start_over() {
     decline: "Keep playing",
     is_destructive: true,
   )
-  if is_sure { session.abandon() }
+  if is_sure { session.abandon(seen) }
 }
 
 view Page() {
@@ -58,7 +61,7 @@ view Page() {
           class="ghost icon"
           aria-label="Start over"
           title="Start over"
-          on.click={ask_to_start_over()}
+          on.click={ask_to_start_over(played)}
         >
           <Icon name={icons.rotate_ccw}/>
         </button>

@@ -4,7 +4,7 @@ import ./game { Game }
 import ./timing { Cable }
 import ./tower { invent_skyline, tower_count, weight_room }
 
-pub type Move = start(seed: Int) | lock(seen: Game, cable: Cable) | leave(seen: Game)
+pub type Move = start(seed: Int) | lock(seen: Game, cable: Cable) | leave(seen: Game) | abandon(seen: Game)
 
 // Whether a game that was in play still has its towers, its locked cables and its progress.
 spec fn loses_nothing(before: Game?, after: Game?) -> Bool {
@@ -18,7 +18,14 @@ spec fn loses_nothing(before: Game?, after: Game?) -> Bool {
 }
 
 pub fn make(edit saved: Game?, move: Move) {
-  claim loses_nothing(old saved, saved)
+  // The only game that can be lost is the one that the player gave up, just as they saw it.
+  claim if move is :abandon(seen) and old saved == seen {
+    saved is none
+  } else {
+    loses_nothing(old saved, saved)
+  }
+
+  claim if move is :abandon(seen) and old saved != seen { saved == old saved }
 
   // A new game has the seed's towers, and starts whenever no game is in play.
   claim if move is :start(seed) {
@@ -54,5 +61,6 @@ pub fn make(edit saved: Game?, move: Move) {
       played.lock(seen.at, cable)
     }
     :leave(seen) => if edit saved is some(played) and played == seen { played.leave(seen.at) }
+    :abandon(seen) => if saved == seen { saved = none }
   }
 }

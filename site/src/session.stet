@@ -17,7 +17,6 @@ pub fn start() { make(:start(Random.below(1_000_000_000))) }
 
 pub fn lock(seen: Game, cable: Cable) { make(:lock(seen, cable)) }
 pub fn leave(seen: Game) { make(:leave(seen)) }
+pub fn abandon(seen: Game) { make(:abandon(seen)) }
 
 fn make(move: Move) { @saved.change(it => moves.make(edit it.game, move)) }
-
-pub fn abandon() { @saved.change(it => it.game = none) }
