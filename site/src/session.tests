@@ -1,7 +1,7 @@
 // A tab that's frozen doesn't hear what other tabs save, so it can offer moves that are out of
 // date.
 import test_tabs { BrowserTab, css, open_tab }
-import ./helpers { known_game, open_game, played_by, save_text, saved_game }
+import ./helpers { known_game, open_game, open_save, played_by, save_text, saved_game }
 
 with test_tabs
 
@@ -38,6 +38,40 @@ test "a tab that's out of date can't change a locked cable" {
   save_unheard(tab, locked)
   tab.click("Lock the cable")
   expect saved_game(tab) == locked
+  expect tab.has_text(css(".panel"), "locked at 2.0 m")
+}
+
+fn saved_text(tab: BrowserTab) -> Text {
+  tab.stored(:local, "tower-sway") else panic("nothing is saved")
+}
+
+// Opens a game that the page has just started, in a Chromium where another page of the same site
+// has taken every byte that's left. It's a second browser because the first now has a key of Stet's
+// own, which a test can't measure.
+fn open_with_no_room() -> BrowserTab {
+  first = open_tab("/")
+  first.click("Start")
+  text = saved_text(first)
+  first.close()
+  tab = open_save(text, browser: "full")
+
+  // Only Chromium has a real limit, and asking for a box moves the test there.
+  _ = tab.bounding_box(css("main"))
+  tab.store(:local, "x", "x".repeat(5 * 1024 * 1024 - "x".size - "tower-sway".size - text.size))
+  tab
+}
+
+fn answer_with(tab: BrowserTab, cable: Int) {
+  tab.click("I’ve got it")
+  tab.type("Cable length", "{cable}")
+  tab.click("Lock the cable")
+}
+
+test "a reload doesn't reopen a tower that was locked after storage filled up" {
+  tab = open_with_no_room()
+  answer_with(tab, 20)
+  tab.click("Skip to the result")
+  tab.reload()
   expect tab.has_text(css(".panel"), "locked at 2.0 m")
 }
 
