@@ -75,6 +75,30 @@ test "a reload doesn't reopen a tower that was locked after storage filled up" {
   expect tab.has_text(css(".panel"), "locked at 2.0 m")
 }
 
+// A browser that's full still takes a save that's no longer than the one it replaces.
+test "after the first save, none needs more room than the one before it" {
+  set_time_limit(120s)
+  cable = each(8, 130)
+  tab = open_tab("/")
+  tab.click("Start")
+  var sizes: List<Int> = [saved_text(tab).size]
+  for number in 1..=10 {
+    answer_with(tab, cable)
+    sizes.push(saved_text(tab).size)
+    tab.click("Skip to the result")
+    tab.click(if number < 10 { "Next tower" } else { "See your chart" })
+    sizes.push(saved_text(tab).size)
+  }
+
+  for label in ["Play ten new towers", "Start over", "Yes, start over", "Start"] {
+    tab.click(label)
+    sizes.push(saved_text(tab).size)
+  }
+
+  expect sizes == sizes.sorted().reversed()
+  expect tab.stored_keys(:local) == ["tower-sway"]
+}
+
 test "if storage fills up during a game, the player is told and their locked cables stay locked" {
   tab = open_game(known_game())
   tab.set_storage_full(true)
