@@ -37,7 +37,8 @@ No claim can say what a view draws, so whatever is on the screen is only tested.
 - Proved: no move changes a game's towers, or changes or takes back a locked cable, until that game is over or given up. A new game only starts if none is in play. A cable is only locked, and a game only given up, if the saved game is still the one that the move names.
 - Proved: the page only gives a game up after the player has said yes. The compiler checks that nothing else writes to storage but `session.make`, whose one line applies a move to the saved game.
 - Only tested: that line itself, that a move names the game that the player saw, and that a reload or a second tab doesn't reopen an answer, even if that tab is out of date.
-- This depends on the browser's storage. If a lock can't be saved, the page says so and plays on, and a reload before the next save reopens that tower. A browser that's killed can lose its last minute of saves too.
+- Only tested: that a game takes all the room that it needs when it's first saved, so that its locks are still saved if storage fills up afterward.
+- This depends on the browser's storage. If it refuses a lock all the same, the page says so and plays on, and a reload before the next save reopens that tower. A browser that's killed can lose its last minute of saves too.
 
 **Starting over brings new towers.**
 - Proved: each game's seed is drawn at random from at least a billion, and the game has that seed's towers.

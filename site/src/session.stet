@@ -9,7 +9,13 @@ import ./timing { Cable }
 data Saved { game: Game? = none }
 Saved is Json
 
-live saved = storage.slot("tower-sway", Saved {})
+// Every save is padded to this many bytes, so that a game takes all the room that it needs at its
+// start. If a lock didn't fit, a reload would reopen a tower whose answer had been seen.
+const save_size = 4000
+
+fn padded_text(value: Saved) -> Text { json.encode(value).pad_end(save_size) }
+
+live saved = storage.slot("tower-sway", Saved {}, to_text: padded_text)
 pub live current = @saved.value.game
 
 // This does nothing while a game is in play.

@@ -99,13 +99,18 @@ test "after the first save, none needs more room than the one before it" {
   expect tab.stored_keys(:local) == ["tower-sway"]
 }
 
-test "if storage fills up during a game, the player is told and their locked cables stay locked" {
+test "every game's save is the same size, and reads back" (seed: Int, length: u8, towers: u8) {
+  game = played_by(_ => F64(length) / 10.0, seed: seed, towers: towers % 11)
+  text = padded_text(Saved { game })
+  expect text.size == save_size
+  expect json.try_decode<Saved>(text) == Saved { game }
+}
+
+test "if the browser refuses every save, the player is told and their locked cables stay locked" {
   tab = open_game(known_game())
   tab.set_storage_full(true)
   for number in 1..=2 {
-    tab.click("I’ve got it")
-    tab.type("Cable length", "20")
-    tab.click("Lock the cable")
+    answer_with(tab, 20)
     expect tab.has_text(css("body"), "couldn't be saved")
     expect tab.has_text(css(".panel"), "locked at 2.0 m")
     tab.click("Skip to the result")
@@ -115,9 +120,7 @@ test "if storage fills up during a game, the player is told and their locked cab
 
   // The next move that can be saved brings the earlier ones with it.
   tab.set_storage_full(false)
-  tab.click("I’ve got it")
-  tab.type("Cable length", "30")
-  tab.click("Lock the cable")
+  answer_with(tab, 30)
   expect saved_game(tab).cables == [20, 20, 30]
 }
 
