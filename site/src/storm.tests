@@ -158,3 +158,12 @@ test "the trace shows each gust, and is uncovered as the storm goes by" {
   wait(7600ms)
   expect number_in(tab, "#so-far rect", "width").is_near(160.0, 3.0)
 }
+
+test "a press on Skip that just misses the end of the storm doesn't throw the result away" {
+  tab = lock_first_tower(70)
+  expect tab.is_focused("Skip to the result")
+  expect becomes_true(20s, () => tab.is_visible("Next tower"))
+  wait(200ms)
+  tab.press("enter")
+  expect tab.is_visible("Tower 1 of 10") and tab.texts(css(".points strong")) == ["36"]
+}
