@@ -1,5 +1,5 @@
 import sim { always }
-import test_tabs { css, open_tab, wait }
+import test_tabs { becomes_true, css, open_tab, wait }
 import ./helpers {
   known_game, lock_first_tower, open_game, played_by, save_text, saved_game, weights_are_still,
 }
@@ -127,4 +127,24 @@ test "whatever is pressed, a weight that can still be locked never swings" {
     () => tab.count(css(".clamps")) == 0 or weights_are_still(tab),
     () => tab.run_random_steps(80),
   )
+}
+
+test "when a watch or a storm runs out, no button that appears takes a press at once" {
+  is_storm = each(false, true)
+  button = css(each(".panel footer button:first-child", ".panel footer button:last-child"))
+  tab = open_game(known_game())
+  tab.click("I’ve got it")
+  tab.click("Longer")
+  tab.click(if is_storm { "Lock the cable" } else { "Watch again" })
+  expect becomes_true(20s, () => tab.count(css(".panel footer button")) == 2)
+  heading = tab.texts(css(".panel h3"))
+  for _ in 0..3 {
+    if tab.is_enabled(button) { tab.click(button) }
+    expect tab.texts(css(".panel h3")) == heading
+    wait(250ms)
+  }
+
+  // A player who has had time to see it can press it.
+  tab.click(button)
+  expect tab.texts(css(".panel h3")) != heading
 }
