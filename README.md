@@ -60,7 +60,7 @@ It's all in site/src.
 | Part | Files |
 |-|-|
 | Rules, with no vars or views | `timing`, `wind`, `tower`, `game`, `moves`, `motion`, `replay`, `pose`, `intuition` |
-| State | `session`, `stopwatch` |
+| State | `session`, `stopwatch`, `grace` |
 | Screens | `app`, `welcome`, `tuning`, `storm`, `result`, `report`, with `heading`, `progress`, `aside` and `logbook` |
 | Drawings | `scenery`, `architecture`, `building`, `shaft`, `mug`, `sway_trace`, `chart` |
 

@@ -1,5 +1,6 @@
 // The screen for a tower whose answer is locked. The storm plays with and without the pendulum.
 import ./building { Building }
+import ./grace { grace_period }
 import ./heading { TowerHeading }
 import ./game { Answer }
 import ./mug { Mug }
@@ -19,6 +20,7 @@ pub view Storm(answer: Answer, index: Int, on.leave) {
   live replay = Replay(answer)
   live storm_clock = stopwatch(not @is_over)
   live calm_clock = stopwatch(@is_over)
+  live grace = grace_period()
 
   // This is none once the storm is over.
   live tick = if @is_over { none } else { @replay.tick_at(@storm_clock.seconds) }
@@ -29,8 +31,9 @@ pub view Storm(answer: Answer, index: Int, on.leave) {
   }
 
   task end_storm {
-    run while @tick is none
+    run while not @is_over and @tick is none
 
+    @grace.begin()
     @is_over = true
   }
 
@@ -75,11 +78,12 @@ pub view Storm(answer: Answer, index: Int, on.leave) {
       if @tick is some(tick) {
         <Blowing replay={@replay} tick={tick} on.skip={@is_over = true}/>
       } else {
+        // Its buttons aren't disabled during the grace period, since one has to take the focus.
         <Result
           replay={@replay}
           is_last={index + 1 == tower_count}
-          on.again={blow_again()}
-          on.leave={on.leave()}
+          on.again={if not @grace.is_running { blow_again() }}
+          on.leave={if not @grace.is_running { on.leave() }}
         />
       }
     </section>

@@ -2,6 +2,7 @@
 import icons { Icon }
 import ./aside { Aside }
 import ./building { Building }
+import ./grace { grace_period }
 import ./heading { TowerHeading }
 import ./pose { Pose, watch_seconds }
 import ./scenery { Scenery }
@@ -19,23 +20,16 @@ pub view Tuning(tower: Tower, index: Int, on.lock: Cable) {
   var chosen: Cable? = none
 
   live clock = stopwatch(@is_watching)
+  live grace = grace_period()
   live cable = @chosen else shortest_cable
-  live can_lock = @chosen is not none and not hold_lock.running
+  live can_lock = @chosen is not none and not @grace.is_running
   live pose = if @is_watching { Pose.watched(tower, @clock.seconds) } else { Pose.at_rest() }
 
   task end_watch {
     run while @is_watching and @clock.seconds >= watch_seconds
 
-    hold_lock()
+    @grace.begin()
     @is_watching = false
-  }
-
-  // When the watch runs out, Lock takes the place of a button that the player may be about to
-  // press.
-  action hold_lock() {
-    restart if running
-
-    await sleep(700ms)
   }
 
   fn watch_again() {
@@ -100,7 +94,7 @@ pub view Tuning(tower: Tower, index: Int, on.lock: Cable) {
             <Icon name={icons.lock}/>
             "Lock the cable"
           </button>
-          <button class="ghost" on.click={watch_again()}>
+          <button class="ghost" disabled={@grace.is_running} on.click={watch_again()}>
             <Icon name={icons.eye}/>"Watch again"
           </button>
         </footer>
