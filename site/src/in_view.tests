@@ -1,17 +1,13 @@
 // A button that takes the focus scrolls the page to itself. In a short window, that mustn't hide
 // what the player is there to see.
 import test_tabs { BrowserTab, css, open_tab, wait }
+import ./helpers { open_game, played_by }
 
 with test_tabs
 
-// Which of these have a part above or below the window.
-fn out_of_view(tab: BrowserTab, height: Int, selectors: [Str]) -> List<Text> {
-  selectors
-    .filter(selector => {
-      tab.bounding_boxes(css(selector))
-        .any(box => box.y < -1.0 or box.y + box.height > F64(height + 1))
-    })
-    .map(selector => "{selector}")
+fn is_in_view(tab: BrowserTab, height: Int, selector: Str) -> Bool {
+  tab.bounding_boxes(css(selector))
+    .all(box => box.y > -1.0 and box.y + box.height < F64(height + 1))
 }
 
 test "on a small phone held sideways, the top of the tower is in view while it's watched" {
@@ -20,5 +16,38 @@ test "on a small phone held sideways, the top of the tower is in view while it's
   tab.resize(640, 320)
   tab.click("Start")
   wait(1s)
-  expect out_of_view(tab, 320, [".roof"]) == []
+  expect is_in_view(tab, 320, ".roof")
+}
+
+test "in a window of any shape, each screen opens on what the player is there to see" {
+  set_time_limit(120s)
+  (width, height) = each((320, 460), (360, 560), (568, 320), (740, 320), (768, 950), (1280, 600))
+  (towers, storm, result) =
+    (".pane figcaption, .roof", ".pane figcaption, .roof, .mug", ".grade, .verdict")
+  var played = played_by(_ => 4.0, towers: 8)
+  played.lock(8, 40)
+  tab = open_game(played)
+  tab.set_frame_rate(2)
+  tab.resize(width, height)
+  var hidden_after = List<Text>()
+  for (label, selector) in [
+    ("Skip to the result", result),
+    ("Next tower", towers),
+    ("I’ve got it", ".length"),
+    ("Watch again", towers),
+    ("I’ve got it", ".length"),
+    ("Longer", ".length"),
+    ("Lock the cable", storm),
+    ("Skip to the result", result),
+    ("Replay", storm),
+    ("Skip to the result", result),
+    ("See your chart", ".chart figcaption"),
+    ("Play ten new towers", towers),
+  ] {
+    tab.click(label)
+    wait(600ms)
+    if not is_in_view(tab, height, selector) { hidden_after.push(label) }
+  }
+
+  expect hidden_after == []
 }
