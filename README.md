@@ -61,7 +61,7 @@ It's all in site/src.
 |-|-|
 | Rules, with no vars or views | `timing`, `wind`, `tower`, `game`, `moves`, `motion`, `replay`, `pose`, `intuition` |
 | State | `session`, `stopwatch`, `grace` |
-| Screens | `app`, `welcome`, `tuning`, `storm`, `result`, `report`, with `heading`, `progress`, `aside` and `logbook` |
+| Screens | `app`, `welcome`, `tuning`, `storm`, `result`, `report`, with `heading`, `progress`, `aside`, `logbook` and `in_view` |
 | Drawings | `scenery`, `architecture`, `building`, `shaft`, `mug`, `sway_trace`, `chart` |
 
 Most tests are beside the file that they test. secrets.tests looks for what the page gives away, model.tests has the separate model, and every_storm.tests has the search of all the gusts' strengths.

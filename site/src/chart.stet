@@ -28,7 +28,7 @@ fn curve(from: Int, to: Int, meters_for: fn(F64) -> F64) -> Text {
 
 pub view Chart(answers: [Answer], rule: Rule) {
   <figure class="chart">
-    <figcaption>
+    <figcaption id="chart-key">
       <h3>"How slowly timing grows with length"</h3>
       <p class="legend">
         <span class="key-best">"A real pendulum"</span>

@@ -1,5 +1,3 @@
-// A button that takes the focus scrolls the page to itself. In a short window, that mustn't hide
-// what the player is there to see.
 import test_tabs { BrowserTab, css, open_tab, wait }
 import ./helpers { open_game, played_by }
 

@@ -1,6 +1,7 @@
 // The last screen, which shows what ten answers say about the player.
 import ./chart { Chart }
 import ./game { Answer }
+import ./in_view { ScrollIntoView }
 import ./intuition
 import ./logbook { Logbook }
 import ./replay { Outcome, Replay }
@@ -12,6 +13,7 @@ pub view Report(answers: [Answer], on.again) {
   live half = @outcomes.size / 2
 
   <div class="screen report">
+    <ScrollIntoView id="chart-key"/>
     <Chart answers={answers} rule={@rule}/>
     <section class="panel">
       <hgroup id="verdict" tabindex="-1" autofocus>

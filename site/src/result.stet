@@ -1,6 +1,7 @@
 // How one answer did, shown in the side panel once its storm is over.
 import icons { Icon }
 import ./game { Answer }
+import ./in_view { ScrollIntoView }
 import ./replay { Outcome, Points, Replay }
 import ./sway_trace { SwayTrace }
 import ./timing { Cable, from_tenths, meters_text, seconds_for, seconds_text }
@@ -35,7 +36,8 @@ pub view Result(replay: Replay, is_last: Bool, on.again, on.leave) {
   live outcome = replay.outcome()
   live tower = replay.answer.tower
 
-  <div class="grade">
+  <ScrollIntoView id="grade"/>
+  <div id="grade" class="grade">
     <h3>{headline(@outcome.points)}</h3>
     <p class="points"><strong>"{@outcome.points}"</strong>" / 100"</p>
   </div>

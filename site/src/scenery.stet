@@ -30,7 +30,7 @@ fn invent_blocks(seed: Int, tallest: F64) -> Blocks {
 
 // Its children stand side by side in front of the city.
 pub view Scenery(children: view()) {
-  <div class="scenery">
+  <div id="scenery" class="scenery">
     <div class="clouds"></div>
     <svg
       class="city"

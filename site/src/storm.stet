@@ -3,6 +3,7 @@ import ./building { Building }
 import ./grace { grace_period }
 import ./heading { TowerHeading }
 import ./game { Answer }
+import ./in_view { ScrollIntoView }
 import ./mug { Mug }
 import ./pose { Pose }
 import ./replay { Replay }
@@ -91,6 +92,7 @@ pub view Storm(answer: Answer, index: Int, on.leave) {
 }
 
 view Blowing(replay: Replay, tick: Int, on.skip) {
+  <ScrollIntoView id="scenery"/>
   <h3>"The storm is back"</h3>
   <p>
     "Your cable is locked at {meters_text(replay.answer.cable)}. "

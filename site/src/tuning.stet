@@ -4,6 +4,7 @@ import ./aside { Aside }
 import ./building { Building }
 import ./grace { grace_period }
 import ./heading { TowerHeading }
+import ./in_view { ScrollIntoView }
 import ./pose { Pose, watch_seconds }
 import ./scenery { Scenery }
 import ./shaft { Clamps, Shaft, Weight, Winch }
@@ -104,6 +105,7 @@ pub view Tuning(tower: Tower, index: Int, on.lock: Cable) {
 }
 
 view Watching(seconds: F64) {
+  <ScrollIntoView id="scenery"/>
   <h3>"Feel its rhythm"</h3>
   <p>"How long does it take to sway there and back? Count, hum or nod along."</p>
   <progress aria-label="Time watched" max={watch_seconds} value={seconds}></progress>
