@@ -147,3 +147,25 @@ test "a drag stops at the floor of the shaft, and ends if the browser cancels it
   tab.point_at(css(".hollow"), 20.0, 100.0)
   expect tab.texts(css(".length")) == ["14.0 m"] and weights_are_still(tab)
 }
+
+// The shaft's picture has 33 units to the meter.
+test "a second finger on the shaft neither moves the weight nor ends the drag" {
+  tab = open_game(known_game())
+  tab.resize(390, 800)
+  tab.click("I’ve got it")
+  tab.finger_down(css(".shaft"), 0.0, 165.0)
+  tab.finger_down(css(".shaft"), 100.0, 400.0, finger: 2)
+  expect tab.texts(css(".length")) == ["5.0 m"]
+  tab.finger_up(finger: 2)
+  tab.finger_move(css(".shaft"), 0.0, 198.0)
+  expect tab.texts(css(".length")) == ["6.0 m"]
+}
+
+test "on a phone held sideways, the shaft stays put when the weight is taken during a watch" {
+  tab = open_game(known_game())
+  tab.resize(740, 320)
+  shaft = tab.bounding_box(css(".hollow"))
+  tab.finger_down(css(".shaft"), 0.0, 297.0)
+  wait(500ms)
+  expect tab.bounding_box(css(".hollow")) == shaft
+}
