@@ -169,3 +169,35 @@ test "on a phone held sideways, the shaft stays put when the weight is taken dur
   wait(500ms)
   expect tab.bounding_box(css(".hollow")) == shaft
 }
+
+test "while a finger holds the weight, it stays under that finger whatever else happens" {
+  set_time_limit(120s)
+  (width, height) = each((320, 460), (640, 320), (740, 320))
+  is_watching = each(false, true)
+  tab = open_game(known_game())
+  tab.set_frame_rate(2)
+  tab.resize(width, height)
+  if not is_watching { tab.click("I’ve got it") }
+
+  // This scrolls the shaft into view, as the player would.
+  tab.hover(css(".shaft"))
+  shaft = tab.bounding_box(css(".hollow"))
+  tab.finger_down(css(".shaft"), 0.0, 264.0)
+  for step in 0..5 {
+    match step {
+      0 => wait(500ms)
+      1 => tab.finger_down(css(".shaft"), 60.0, 330.0, finger: 2)
+      2 => tab.finger_move(css(".shaft"), 60.0, 400.0, finger: 2)
+      3 => tab.finger_up(finger: 2)
+      else => wait(13s)
+    }
+
+    expect tab.bounding_box(css(".hollow")) == shaft
+    expect tab.texts(css(".clamps text")) == ["8.0 m"]
+  }
+
+  tab.finger_move(css(".shaft"), 0.0, 231.0)
+  tab.finger_up()
+  tab.click("Lock the cable")
+  expect tab.has_text(css(".panel"), "locked at 7.0 m")
+}
