@@ -14,7 +14,9 @@ import ./tower { Tower }
 
 pub view Tuning(tower: Tower, index: Int, on.lock: Cable) {
   var is_watching = true
-  var is_dragging = false
+
+  // The id of the pointer that's holding the weight.
+  var held_by: Int? = none
 
   // This is none until the player has touched the winch, so that a stray press can't lock a guess
   // that they never made.
@@ -27,7 +29,7 @@ pub view Tuning(tower: Tower, index: Int, on.lock: Cable) {
   live pose = if @is_watching { Pose.watched(tower, @clock.seconds) } else { Pose.at_rest() }
 
   task end_watch {
-    run while @is_watching and @clock.seconds >= watch_seconds
+    run while @is_watching and @clock.seconds >= watch_seconds and @held_by is none
 
     @grace.begin()
     @is_watching = false
@@ -35,18 +37,27 @@ pub view Tuning(tower: Tower, index: Int, on.lock: Cable) {
 
   fn watch_again() {
     @clock.reset()
-    @is_dragging = false
+    @held_by = none
     @is_watching = true
   }
 
   fn pay_out(length: Int) { @chosen = tower.fit(length) }
 
-  // Taking hold of the weight says that the player has seen enough.
   fn grab(event: PointerEvent) {
-    if event.button != 0 { return }
+    if event.button == 0 and @held_by is none { @held_by = event.id }
+    drag(event)
+  }
+
+  fn drag(event: PointerEvent) {
+    if @held_by == event.id { pay_out(shaft.length_at(event)) }
+  }
+
+  // Moving the weight says that the player has seen enough. The watch doesn't end until they let
+  // go, since on a small screen the new panel would move the shaft under their finger.
+  fn let_go() {
+    if @held_by is none { return }
+    @held_by = none
     @is_watching = false
-    @is_dragging = true
-    pay_out(shaft.length_at(event))
   }
 
   <div class="screen">
@@ -64,9 +75,9 @@ pub view Tuning(tower: Tower, index: Int, on.lock: Cable) {
           label="The weight, clamped on {meters_text(@cable)} of cable"
           class="draggable"
           on.pointerdown={grab(event)}
-          on.pointermove={if @is_dragging { pay_out(shaft.length_at(event)) }}
-          on.pointerup={@is_dragging = false}
-          on.pointercancel={@is_dragging = false}
+          on.pointermove={drag(event)}
+          on.pointerup={if @held_by == event.id { let_go() }}
+          on.pointercancel={let_go()}
         >
           <Winch cable={@cable}/>
           <Weight cable={@cable} pose={@pose}/>

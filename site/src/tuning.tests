@@ -103,7 +103,7 @@ test "the weight follows a drag down the ruler, until it's let go" {
   hollow = tab.bounding_box(css(".hollow"))
   tab.point_at(css(".hollow"), 20.0, hollow.height / 3.0)
   tab.pointer_down()
-  expect tab.texts(css(".length")) == ["5.0 m"]
+  expect tab.texts(css(".clamps text")) == ["5.0 m"]
   tab.point_at(css(".hollow"), 20.0, hollow.height * 0.6)
   tab.pointer_up()
   tab.point_at(css(".hollow"), 20.0, 10.0)
