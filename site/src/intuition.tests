@@ -36,4 +36,8 @@ test "a wild first guess doesn't hide what the player learned" (seed: Int, is_lo
     == :understood
 }
 
+test "a player who knows the rule, but times only half of each sway, is told that they ran short" {
+  expect verdict_for(11, seconds => (seconds / 2.0).powi(2) / 4.0) == :short
+}
+
 expect median([9.0, 1.0, 2.0]) == 2.0 and median([9.0, 1.0, 2.0, 4.0]) == 3.0 and median([]) is none
