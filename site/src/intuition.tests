@@ -40,4 +40,20 @@ test "a player who knows the rule, but times only half of each sway, is told tha
   expect verdict_for(11, seconds => (seconds / 2.0).powi(2) / 4.0) == :short
 }
 
+test "the right curve is recognized at any scale from a quarter to double" (seed: Int, step: u8) {
+  scale = 0.25 * 8.0.pow(F64(step) / 255.0)
+  verdict = verdict_for(seed, seconds => scale * timing.meters_for(seconds))
+  expect verdict is :short | :understood | :long
+  if scale < 0.75 { expect verdict == :short }
+  if scale > 1.3 { expect verdict == :long }
+}
+
+test "running into the winch's stops isn't taken for understanding" (seed: Int) {
+  expect verdict_for(seed, _ => 0.0) == :flat
+  expect verdict_for(seed, _ => 99.0) == :flat
+  expect verdict_for(seed, seconds => seconds / 4.0) == :straight
+  expect verdict_for(seed, seconds => 2.4 * seconds) == :straight
+  expect verdict_for(seed, seconds => seconds.powi(3) / 16.0) == :steep
+}
+
 expect median([9.0, 1.0, 2.0]) == 2.0 and median([9.0, 1.0, 2.0, 4.0]) == 3.0 and median([]) is none
