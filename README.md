@@ -51,7 +51,7 @@ It's also proved that a storm's stated speed is two to five times the true one. 
 - The tower has one way of swaying, and the pendulum's swings are treated as small. The weight is 4% of the moving mass, and the tower with no pendulum has that mass bolted down.
 - The bending and the sloshing are greatly exaggerated. The gusts come almost in step with the tower, which is the worst case for it.
 - A tower is watched at its true speed, but its storm is shown two to five times faster, as the page says.
-- The verdict comes from a median fit, so that one wild guess doesn't decide it.
+- The verdict comes from a median fit, so that one wild guess doesn't decide it. It leaves out a cable at either stop of the winch if the other answers point beyond that stop, unless most of the ten are at a stop.
 
 ## The code
 

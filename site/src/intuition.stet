@@ -1,6 +1,6 @@
 // What a player's answers say about their sense of how timing grows with length.
 import ./game { Answer }
-import ./timing { from_tenths }
+import ./timing { from_tenths, shortest_cable }
 
 // The rule that the answers follow. It says that a tower whose swing takes t seconds gets
 // `scale` × t ^ `power` meters of cable. Nature's power is 2.
@@ -13,9 +13,26 @@ pub data Rule {
   bias: F64,
 }
 
+// A cable at one of the winch's stops may be only as far as the player could go. So it's left out
+// if their other answers point beyond that stop, as long as those are at least half of them all.
+pub fn fit(answers: [Answer]) -> Rule {
+  require not answers.is_empty()
+
+  free = answers.filter(answer => shortest_cable < answer.cable < answer.tower.longest_cable())
+  if 2 * free.size < answers.size { return fit_line(answers) }
+  draft = fit_line(free)
+  fit_line(answers.filter(answer => not was_stopped(answer, draft)))
+}
+
+fn was_stopped(answer: Answer, rule: Rule) -> Bool {
+  (wanted, given) = (rule.meters_for(answer.tower.seconds()), from_tenths(answer.cable))
+  if answer.cable == shortest_cable { return wanted < given }
+  answer.cable == answer.tower.longest_cable() and wanted > given
+}
+
 // Fits a line to the logarithms by Theil and Sen's method, which takes the median slope between
 // pairs. Most people's first guess is wild, and least squares would let it decide the verdict.
-pub fn fit(answers: [Answer]) -> Rule {
+fn fit_line(answers: [Answer]) -> Rule {
   require not answers.is_empty()
 
   times = answers.map(answer => answer.tower.seconds().ln())
