@@ -1,5 +1,5 @@
 import sim { always }
-import test_tabs { becomes_true, css, open_tab, wait }
+import test_tabs { becomes_true, css, open_tab, role, wait }
 import ./helpers {
   known_game, lock_first_tower, open_game, played_by, save_text, saved_game, weights_are_still,
 }
@@ -147,4 +147,14 @@ test "when a watch or a storm runs out, no button that appears takes a press at 
   // A player who has had time to see it can press it.
   tab.click(button)
   expect tab.texts(css(".panel h3")) != heading
+}
+
+test "the keyboard can find out what the header's button does, and what an earlier tower earned" {
+  tab = lock_first_tower(70)
+  tab.click("Skip to the result")
+  tab.click("Next tower")
+  for tip in ["Start over", "Tower 1: 36 points"] {
+    tab.press("shift+tab")
+    expect becomes_true(1s, () => tab.texts(role(:tooltip)) == [tip])
+  }
 }
