@@ -158,3 +158,17 @@ test "the keyboard can find out what the header's button does, and what an earli
     expect becomes_true(1s, () => tab.texts(role(:tooltip)) == [tip])
   }
 }
+
+test "no screen has a tip that only a mouse can bring up" {
+  (towers, is_locked) = each((3, false), (3, true), (10, false))
+  var played = played_by(_ => 4.0, towers: towers)
+  if is_locked { played.lock(towers, 40) }
+  tab = open_game(played)
+  mouse_only = css(`[title], [data-tip]:not(button):not([tabindex="0"])`)
+  expect tab.count(mouse_only) == 0
+  if towers < 10 {
+    tab.click(if is_locked { "Skip to the result" } else { "I’ve got it" })
+  }
+
+  expect tab.count(mouse_only) == 0
+}
