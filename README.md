@@ -66,4 +66,4 @@ It's all in site/src.
 
 Most tests are beside the file that they test. secrets.tests looks for what the page gives away, model.tests has the separate model, and every_storm.tests has the search of all the gusts' strengths.
 
-The page uses Stet's look, icons, dialog and data table. It leaves out widgets/shortcuts, since its only keys are those of its own buttons and slider. Stet has no part for charts here, so those are plain SVG.
+The page uses Stet's look, icons, dialog, tooltips and data table. It leaves out widgets/shortcuts, since its only keys are those of its own buttons and slider. Stet has no part for charts here, so those are plain SVG.

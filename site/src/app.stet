@@ -1,6 +1,7 @@
 // The page's frame, and which screen goes with each stage of the game.
 import icons { Icon }
 import widgets/dialog
+import widgets/tooltips
 import ./game { Game }
 import ./motion
 import ./progress { Progress }
@@ -60,7 +61,7 @@ view Page() {
         <button
           class="ghost icon"
           aria-label="Start over"
-          title="Start over"
+          data-tip="Start over"
           on.click={ask_to_start_over(played)}
         >
           <Icon name={icons.rotate_ccw}/>
@@ -71,6 +72,7 @@ view Page() {
       if session.current is some(played) { <Playing game={played}/> } else { <Welcome/> }
     </main>
     <dialog.ConfirmDialog/>
+    <tooltips.Tooltips/>
   </div>
 }
 

@@ -50,7 +50,7 @@ test "the header counts a tower once its result has been seen, and keeps it afte
   tab.reload()
   expect tab.texts(css(".score")) == ["36 points"]
   expect tab.attribute(css(".progress li div"), "style")?.contains("36%") == true
-  expect tab.attribute(css(".progress .current"), "title") == "Tower 2"
+  expect tab.attribute(css(".progress .current"), "aria-label") == "Tower 2"
 }
 
 test "starting over asks first" {

@@ -10,11 +10,12 @@ pub view Progress(game: Game) {
   <ol class="progress" aria-label="Your towers">
     for index in 0..tower_count {
       if @points.get(index) is some(earned) {
-        <li title="Tower {index + 1}: {earned.with_noun("point", "points")}">
+        label = "Tower {index + 1}: {earned.with_noun("point", "points")}"
+        <li tabindex="0" aria-label={label} data-tip={label}>
           <div style.height="{earned}%"></div>
         </li>
       } else {
-        <li title="Tower {index + 1}" class.current={index == game.at}></li>
+        <li aria-label="Tower {index + 1}" class.current={index == game.at}></li>
       }
     }
   </ol>

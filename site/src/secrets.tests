@@ -25,7 +25,7 @@ fn with_other_secrets(played: Game) -> Game {
 }
 
 const attributes = """
-  class style id hidden disabled title role aria-label aria-valuetext aria-description
+  class style id hidden disabled title role aria-label aria-valuetext aria-description data-tip
   min max step value d points x y x1 y1 x2 y2 cx cy r rx ry width height viewBox
   fill stroke opacity transform
   """
