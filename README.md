@@ -7,7 +7,7 @@ For each of ten invented towers, you watch it rock and then pay out cable: drag 
 It's written in Stet, whose pages are experimental, and it has only been tried in Chromium. These commands need Node 22.15 or later, and the tests need Chromium.
 
     stet run --watch    # serves the page, and prints its address
-    stet test           # runs the tests
+    stet test           # runs the tests, and with --scripts the script in test/ too
     stet prove          # proves the claims
     stet release        # writes the site to site/dist
 
@@ -30,7 +30,7 @@ No claim can say what a view draws, so whatever is on the screen is only tested.
 **The pendulum never swings before the answer is locked, so it can't be tuned by trial.**
 - Proved: the weight hangs straight in every `Pose` that wasn't given an `Answer`, and a game's `stage` and `answers` give an `Answer` only for a cable that it has locked.
 - Checked by the compiler, for the whole page: a storm is only run by a `Replay`, which needs an `Answer`, and a cable is only locked by a move on the saved game. The functions for the best cable and for a cable's timing are only used by a `Replay`, the storm's screen and the last screen.
-- Those claims wouldn't notice a screen that wrote out the formula again, or read a made-up game from JSON. So tests play two games that differ only in their unanswered towers' periods and gusts. The page's words and some 35 kinds of attribute have to be the same in both, apart from the lean of a tower that's being watched. A tower's number of floors is a loose hint, on purpose.
+- Those claims wouldn't notice a screen that wrote out the formula again, or read a made-up game from JSON. So tests play two games that differ only in their unanswered towers' periods and gusts. The page's words and its attributes have to be the same in both, apart from the lean of a tower that's being watched. The attributes are those on a list, and test/attributes.sh fails if the markup sets one that isn't. A tower's number of floors is a loose hint, on purpose.
 - Only tested: that both weights, in the shaft and in the peephole, are drawn as the pose says.
 
 **A game in play is never lost without asking, and a locked cable is never changed.**

@@ -24,10 +24,12 @@ fn with_other_secrets(played: Game) -> Game {
   json.try_decode<Game>(json.encode(parts)) else panic("that isn't a game")
 }
 
+// test/attributes.sh checks that this has every attribute that the markup sets.
 const attributes = """
-  class style id hidden disabled title role aria-label aria-valuetext aria-description data-tip
+  class style id hidden disabled title role tabindex type name data-tip
+  aria-label aria-valuetext aria-description aria-describedby aria-hidden
   min max step value d points x y x1 y1 x2 y2 cx cy r rx ry width height viewBox
-  fill stroke opacity transform
+  fill stroke opacity transform clip-path offset preserveAspectRatio stop-color text-anchor
   """
 
 // A line for each of those attributes on `path` and on all that's inside it.
@@ -74,7 +76,7 @@ fn open_both(played: Game) -> (BrowserTab, BrowserTab) {
 }
 
 test "while cable is paid out, the page is the same whatever the best cable and the result are" {
-  set_time_limit(120s)
+  set_time_limit(480s)
   played = played_by(_ => 4.0, towers: 5)
   bests = [played, with_other_secrets(played)].map(game => game.towers[5].best_cable())
   (tab, other) = open_both(played)
@@ -96,7 +98,7 @@ test "while cable is paid out, the page is the same whatever the best cable and 
 }
 
 test "while a tower is watched, only its lean depends on its period" {
-  set_time_limit(120s)
+  set_time_limit(480s)
   (tab, other) = open_both(played_by(_ => 4.0, towers: 0))
   for is_again in [false, true] {
     wait(3s)
@@ -117,7 +119,7 @@ test "while a tower is watched, only its lean depends on its period" {
 }
 
 test "a watch that runs out by itself leaves nothing on the page to go by" {
-  set_time_limit(120s)
+  set_time_limit(480s)
   (tab, other) = open_both(played_by(_ => 4.0, towers: 0))
   wait(14s)
   expect tab.is_visible("Pay out cable")
@@ -125,7 +127,7 @@ test "a watch that runs out by itself leaves nothing on the page to go by" {
 }
 
 test "one tower's storm and result say nothing about the towers to come" {
-  set_time_limit(120s)
+  set_time_limit(480s)
   var played = played_by(_ => 4.0, towers: 5)
   played.lock(5, 40)
   (tab, other) = open_both(played)
