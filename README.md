@@ -11,6 +11,13 @@ It's written in Stet, whose pages are experimental, and it has only been tried i
     stet prove          # proves the claims
     stet release        # writes the site to site/dist
 
+## Questions for the owner
+
+- **Should a lock outlast a browser that's killed?** Today, killing it just after a result reopens that tower, with its answer already seen. Stet's `:unsent` storage is made to outlast that, but the games that are already saved would have to be moved there or dropped.
+- **If the browser refuses to save a lock, should play stop?** Today the page says so and plays on, so a reload reopens that tower. The other choices are to refuse the lock, or to drop the saved game.
+- **Does "best" mean the cable that swings in time?** It does here. In some storms a cable beside it cuts a little more of the sway, by under 0.4 of a percentage point, and the page still calls that one too short or too long. The other choice is to search each storm for its best cable, which would leave the chart's curve.
+- **Is it enough that the page doesn't show the answer?** Each tower's period is in the saved game, where the browser's developer tools can read it. Only a server could keep it secret.
+
 ## The rules that it keeps
 
 No claim can say what a view draws, so whatever is on the screen is only tested. The claims about the whole page rest on Stet's experimental model of pages.
@@ -46,12 +53,17 @@ No claim can say what a view draws, so whatever is on the screen is only tested.
 
 It's also proved that a storm's stated speed is two to five times the true one. That it plays at that speed, and that a tower is watched at its true speed, are only tested. So are the points, the coffee, the chart and its verdict.
 
+These are only tested too:
+- When a watch or a storm runs out by itself, the buttons at the foot of the panel take no presses for 0.7 s.
+- In a short window, the watch, the storm, the result and the chart each open on what they're about, even if that leaves their button out of view.
+- Only the finger that took the weight moves it. Moving the weight during a watch ends the watch, once it's let go.
+
 ## What's simplified
 
 - The tower has one way of swaying, and the pendulum's swings are treated as small. The weight is 4% of the moving mass, and the tower with no pendulum has that mass bolted down.
 - The bending and the sloshing are greatly exaggerated. The gusts come almost in step with the tower, which is the worst case for it.
 - A tower is watched at its true speed, but its storm is shown two to five times faster, as the page says.
-- The verdict comes from a median fit, so that one wild guess doesn't decide it. It leaves out a cable at either stop of the winch if the other answers point beyond that stop, unless most of the ten are at a stop.
+- The verdict comes from a median fit, so that one wild guess doesn't decide it. It leaves out a cable at either stop of the winch if the other answers point beyond that stop, unless most of the ten are at a stop. So someone with the right curve, but four times too much cable, is still told that they have the wrong curve.
 
 ## The code
 

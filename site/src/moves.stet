@@ -4,7 +4,11 @@ import ./game { Game }
 import ./timing { Cable }
 import ./tower { invent_skyline, tower_count, weight_room }
 
-pub type Move = start(seed: Int) | lock(seen: Game, cable: Cable) | leave(seen: Game) | abandon(seen: Game)
+pub type Move =
+  | start(seed: Int)
+  | lock(seen: Game, cable: Cable)
+  | leave(seen: Game)
+  | abandon(seen: Game)
 
 // Whether a game that was in play still has its towers, its locked cables and its progress.
 spec fn loses_nothing(before: Game?, after: Game?) -> Bool {
