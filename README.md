@@ -11,12 +11,33 @@ It's written in Stet, whose pages are experimental, and it has only been tried i
     stet prove          # proves the claims
     stet release        # writes the site to site/dist
 
-## Questions for the owner
+## The notebook
 
-- **Should a lock outlast a browser that's killed?** Today, killing it just after a result reopens that tower, with its answer already seen. Stet's `:unsent` storage is made to outlast that, but the games that are already saved would have to be moved there or dropped.
-- **If the browser refuses to save a lock, should play stop?** Today the page says so and plays on, so a reload reopens that tower. The other choices are to refuse the lock, or to drop the saved game.
-- **Does "best" mean the cable that swings in time?** It does here. In some storms a cable beside it cuts a little more of the sway, by under 0.4 of a percentage point, and the page still calls that one too short or too long. The other choice is to search each storm for its best cable, which would leave the chart's curve.
-- **Is it enough that the page doesn't show the answer?** Each tower's period is in the saved game, where the browser's developer tools can read it. Only a server could keep it secret.
+Every screen has a Notebook button. The notebook closes by its button or Escape, and a watch or a storm waits while it's open. If the weight was being dragged, opening it lets go of the weight where it is.
+
+**This game** lists and plots the towers that you've left behind, with no curve, trend, formula or verdict. The tower in play stays out until you leave it, even once it's locked. A finished game is no longer in play, so it's only under Past games.
+
+**Past games** has the latest 20 games, newest first, with each one's number, points and verdict. The highest total in the list is marked, the earliest on a tie. Choose one to see its chart, verdict and table.
+- A game goes in when you press "See your chart", and one that's given up sooner isn't kept. A finished game that was saved before there was a notebook goes in when the page opens.
+- They're numbered from 1, and the numbers go on when the oldest drops out. They outlast a reload and "Start over", and all tabs share them.
+- "Forget past games" asks first, and numbering then begins again at 1. It forgets the games that you were asked about, so one that another tab finishes while the question is open stays, as game 1.
+- If the browser has no room for a finished game, the page says so, leaves it off the list and plays on. It tries again at a reload and whenever the notebook is opened, and for the last time when you leave that game's closing screen. Forgetting past games forgets that one too.
+
+## Catching on
+
+A cable is close if it's from three quarters to four thirds of the best cable, both included. You caught on at the earliest of towers 3 to 7 for which all of these hold:
+- Its cable is close, and at most one later cable isn't.
+- More than half of the cables before it aren't close.
+- The "you gave it" figure, from its cable and the later ones alone, shows at least 3.0×.
+
+The verdict then names that tower, and the figure and the chart's trend come from those cables alone. The earlier dots are hollow squares. Points don't depend on it.
+
+## Limits
+
+- **A lock may not outlast a browser that's killed.** Killing it just after a result reopens that tower, with its answer already seen. It can lose the notebook's last minute too.
+- **Play goes on if the browser refuses to save a lock.** The page says so, and a reload reopens that tower.
+- **"Best" means the cable that swings in time.** In some storms a cable beside it cuts a little more of the sway, by under 0.4 of a percentage point, and the page still calls that one too short or too long.
+- **The answers are only kept off the page.** Each tower's period is in the saved game, where the browser's developer tools can read it.
 
 ## The rules that it keeps
 
@@ -46,6 +67,10 @@ No claim can say what a view draws, so whatever is on the screen is only tested.
 - Only tested: that line itself, that a move names the game that the player saw, and that a reload or a second tab doesn't reopen an answer, even if that tab is out of date.
 - Only tested: that a game takes all the room that it needs when it's first saved, so that its locks are still saved if storage fills up afterward.
 - This depends on the browser's storage. If it refuses a lock all the same, the page says so and plays on, and a reload before the next save reopens that tower. A browser that's killed can lose its last minute of saves too.
+
+**If the browser has room, each finished game is in the notebook exactly once, as it was played, until it drops out as the oldest or the player agrees to forget it.**
+
+**Using the notebook never changes the game in play, and tells nothing about a tower that hasn't been left.**
 
 **Starting over brings new towers.**
 - Proved: each game's seed is drawn at random from at least a billion, and the game has that seed's towers.
