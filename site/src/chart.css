@@ -5,6 +5,7 @@ svg { display: block; width: 100%; max-height: max(380px, 100dvh - 190px); overf
 .key-best { --key: var(--best) }
 .key-straight { --key: var(--soft-ink) }
 .legend .key-straight::before { border-top-style: dotted }
+.legend .key-early::before { width: 11px; height: 11px; margin-bottom: -1px; border: 2px solid var(--yours) }
 
 .grid { stroke: var(--line) }
 .tick, .title { fill: var(--soft-ink); font-size: 14px }
@@ -18,6 +19,8 @@ polyline { fill: none; stroke-linecap: round; stroke-linejoin: round }
 .target { fill: var(--panel); stroke: var(--best); stroke-width: 2 }
 .answer circle { fill: var(--yours); stroke: var(--panel); stroke-width: 1.5 }
 .answer text { fill: #241700; font-size: 12.5px; font-weight: 700; text-anchor: middle; cursor: default }
+.early rect { fill: var(--panel); stroke: var(--yours); stroke-width: 1.5 }
+.early text { fill: var(--yours) }
 
 @media (max-width: 760px) {
   .chart { padding: 14px 12px }

@@ -1,7 +1,7 @@
 // The closing chart, of timing against length. Each answer is a dot at the cable that was chosen
 // and the time that its tower took, so a perfect answer lands on the pendulum's true curve.
 import ./game { Answer }
-import ./intuition { Rule }
+import ./intuition { Finding }
 import ./timing { from_tenths, meters_text, quickest_period, seconds_text, slowest_period }
 
 const most_meters = 15.0
@@ -26,13 +26,18 @@ fn curve(from: Int, to: Int, meters_for: fn(F64) -> F64) -> Text {
   points.join(" ")
 }
 
-pub view Chart(answers: [Answer], rule: Rule) {
+pub view Chart(answers: [Answer], finding: Finding) {
   <figure class="chart">
     <figcaption id="chart-key">
       <h3>"How slowly timing grows with length"</h3>
       <p class="legend">
         <span class="key-best">"A real pendulum"</span>
-        <span class="key-yours">"Your ten cables, and their trend"</span>
+        if finding.caught_on_at is some(number) {
+          <span class="key-yours">"Your cables from tower {number} on, and their trend"</span>
+          <span class="key-early">"Before you caught on, so left out of the trend"</span>
+        } else {
+          <span class="key-yours">"Your ten cables, and their trend"</span>
+        }
         <span class="key-straight">"If timing kept pace with length"</span>
       </p>
     </figcaption>
@@ -46,10 +51,10 @@ pub view Chart(answers: [Answer], rule: Rule) {
       <polyline class="truth" points={curve(0, 77, timing.meters_for)}/>
       <polyline
         class="trend"
-        points={curve(quickest_period, slowest_period, seconds => rule.meters_for(seconds))}
+        points={curve(quickest_period, slowest_period, seconds => finding.rule.meters_for(seconds))}
       />
       for i, answer in answers key i { <Miss answer={answer}/> }
-      for i, answer in answers key i { <Dot answer={answer} number={i + 1}/> }
+      for i, answer in answers key i { <Dot answer={answer} number={i + 1} is_early={finding.is_early(i + 1)}/> }
     </svg>
   </figure>
 }
@@ -80,19 +85,20 @@ view Miss(answer: Answer) {
   <circle class="target" cx={@best} cy={@y} r="4.5"/>
 }
 
-view Dot(answer: Answer, number: Int) {
+view Dot(answer: Answer, number: Int, is_early: Bool) {
   live tower = answer.tower
 
   <g
     id="answer-{number}"
     class="answer"
+    class.early={is_early}
     transform="translate({x_of(from_tenths(answer.cable))} {y_of(@tower.seconds())})"
   >
     <title>
       "{@tower.design.title} took {seconds_text(@tower.seconds())}. "
       "You chose {meters_text(answer.cable)}, and the best was {meters_text(@tower.best_cable())}."
     </title>
-    <circle r="11"/>
+    if is_early { <rect x="-10" y="-10" width="20" height="20"/> } else { <circle r="11"/> }
     <text y="4.5">"{number}"</text>
   </g>
 }

@@ -57,6 +57,21 @@ pub fn played_by(meters_for: fn(F64) -> F64, seed: Int = 7, towers: Int = 10) ->
   played
 }
 
+// The known game's best cables, and those of a player who thinks in straight lines for five towers.
+pub const best_cables: List<Int> = [36, 55, 10, 44, 25, 102, 19, 84, 62, 108]
+pub const learner: List<Int> = [19, 24, 10, 21, 16, 102, 19, 84, 62, 108]
+
+// Locks these cables, in tenths of a meter, and leaves each of their towers.
+pub fn played_with(cables: [Int], seed: Int = 7) -> Game {
+  var played = Game(seed)
+  for index, cable in cables {
+    played.lock(index, played.towers[index].fit(cable))
+    played.leave(index)
+  }
+
+  played
+}
+
 data Save { game: Game? }
 Save is json.Json
 

@@ -1,6 +1,7 @@
 // What a player's answers say about their sense of how timing grows with length.
 import ./game { Answer }
 import ./timing { from_tenths, shortest_cable }
+import ./tower { tower_count }
 
 // The rule that the answers follow. It says that a tower whose swing takes t seconds gets
 // `scale` × t ^ `power` meters of cable. Nature's power is 2.
@@ -94,3 +95,71 @@ pub fn Rule.verdict(self) -> Verdict {
   if @bias < 0.8 { return :short }
   if @bias > 1.25 { :long } else { :understood }
 }
+
+fn is_close(answer: Answer) -> Bool {
+  // It's from three quarters to four thirds of the best cable. Twelfths keep both ends exact.
+  claim result
+    == (9 * answer.tower.best_cable() <= 12 * answer.cable <= 16 * answer.tower.best_cable())
+
+  best = answer.tower.best_cable()
+  4 * answer.cable >= 3 * best and 3 * answer.cable <= 4 * best
+}
+
+// Whether the answers turn from mostly wrong to right at this tower. Towers are numbered from 1.
+fn turns_at(answers: [Answer], number: Int) -> Bool {
+  require 1 <= number <= answers.size
+
+  (earlier, later) = (answers[..number - 1], answers[number..])
+  is_close(answers[number - 1])
+    and later.count(answer => not is_close(answer)) <= 1
+    and 2 * earlier.count(answer => not is_close(answer)) > earlier.size
+    and fit(answers[number - 1..]).doubling() >= 3.0
+}
+
+// The number of the tower at which the player caught on, if they did.
+fn caught_on_at(answers: [Answer]) -> Int? {
+  require answers.size == tower_count
+  claim match result {
+    some(number) => 3 <= number <= 7
+      and turns_at(answers, number)
+      and every sooner in 3..number { not turns_at(answers, sooner) }
+    none => every number in 3..=7 { not turns_at(answers, number) }
+  }
+
+  // Nobody is told that they caught on who was close all along, or who ended on two misses.
+  claim if answers.all(is_close) { result is none }
+  claim if not is_close(answers[8]) and not is_close(answers[9]) { result is none }
+
+  for number in 3..=7 {
+    if turns_at(answers, number) { return number }
+  }
+
+  none
+}
+
+// What a finished game says about the player. If they caught on, its rule leaves out the cables
+// before that tower.
+pub data Finding { rule: Rule, caught_on_at: Int? }
+
+pub fn judge(answers: [Answer]) -> Finding {
+  require answers.size == tower_count
+
+  number = caught_on_at(answers) else return Finding { rule: fit(answers), caught_on_at: none }
+  Finding { rule: fit(answers[number - 1..]), caught_on_at: number }
+}
+
+pub fn Finding.title(self) -> Text {
+  number = @caught_on_at else return @rule.verdict().title
+  "You caught on at tower {number}"
+}
+
+pub fn Finding.advice(self) -> Text {
+  number = @caught_on_at else return @rule.verdict().advice
+  "Most of your early cables were well off, but from tower {number} on you kept close to the best. "
+    + "The trend and the figure below come from those cables alone."
+}
+
+pub fn Finding.is_rough(self) -> Bool { @caught_on_at is none and @rule.verdict() == :scattered }
+
+// Whether the player had yet to catch on at the tower that has this number.
+pub fn Finding.is_early(self, number: Int) -> Bool { @caught_on_at is some(turn) and number < turn }

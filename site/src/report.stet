@@ -8,26 +8,25 @@ import ./replay { Outcome, Replay }
 
 pub view Report(answers: [Answer], on.again) {
   live outcomes = answers.map(answer => Replay(answer).outcome())
-  live rule = intuition.fit(answers)
-  live verdict = @rule.verdict()
+  live finding = intuition.judge(answers)
   live half = @outcomes.size / 2
 
   <div class="screen report">
     <ScrollIntoView id="chart-key"/>
-    <Chart answers={answers} rule={@rule}/>
+    <Chart answers={answers} finding={@finding}/>
     <section class="panel">
       <hgroup id="verdict" tabindex="-1" autofocus>
         <p class="eyebrow">"The verdict"</p>
-        <h2>{@verdict.title}</h2>
+        <h2>{@finding.title()}</h2>
       </hgroup>
-      <p>{@verdict.advice}</p>
+      <p>{@finding.advice()}</p>
       <h3>"When a tower takes twice as long…"</h3>
       <dl class="doubling">
         <div class="yours">
           <dt>
-            if @verdict == :scattered { "you gave it, very roughly," } else { "you gave it" }
+            if @finding.is_rough() { "you gave it, very roughly," } else { "you gave it" }
           </dt>
-          <dd><strong>"{@rule.doubling().to_fixed(1)}×"</strong>" the cable"</dd>
+          <dd><strong>"{@finding.rule.doubling().to_fixed(1)}×"</strong>" the cable"</dd>
         </div>
         <div class="best"><dt>"it needs"</dt><dd><strong>"4.0×"</strong>" the cable"</dd></div>
       </dl>

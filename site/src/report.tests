@@ -1,5 +1,5 @@
 import test_tabs { css }
-import ./helpers { open_game, played_by }
+import ./helpers { learner, open_game, played_by, played_with }
 import ./timing
 
 with test_tabs
@@ -45,4 +45,30 @@ test "the table and the totals count a single miss" {
     == ["936 of 1000 points", "436 on the first five towers, 500 on the last five"]
   tab.click("Sway")
   expect tab.texts(css("tbody tr:first-child > *"))[1] == "Empire Steps"
+}
+
+test "a player who catches on is told where, and their earlier dots are set apart" {
+  tab = open_game(played_with(learner))
+  expect tab.texts(css("h2")) == ["You caught on at tower 6"]
+  expect tab.has_text(css(".panel"), "from tower 6 on you kept close")
+  expect tab.texts(css(".doubling .yours > *")) == ["you gave it", "4.1× the cable"]
+  expect tab.texts(css(".answer:has(rect) text")) == ["1", "2", "3", "4", "5"]
+  expect tab.texts(css(".answer:has(circle) text")) == ["6", "7", "8", "9", "10"]
+  expect tab.texts(css(".key-yours, .key-early")) == [
+    "Your cables from tower 6 on, and their trend",
+    "Before you caught on, so left out of the trend",
+  ]
+
+  // At 6 s the trend is within 10 cm of a real pendulum's 8.95 m, which is 393.6 units along.
+  points = tab.attribute(css(".trend"), "points") else panic("there's no trend")
+  along = points.split(' ').list().filter_map(point => point.strip_suffix(",112")?.to_float())
+  expect along.size == 1 and along[0].is_near(393.6, 4.4)
+}
+
+test "a player who slips twice after catching on is judged by all ten cables" {
+  tab = open_game(played_with([19, 24, 10, 21, 16, 102, 19, 40, 30, 108]))
+  expect tab.texts(css("h2")) == ["No steady rule yet"]
+  expect tab.texts(css(".doubling .yours > *")) == ["you gave it, very roughly,", "3.6× the cable"]
+  expect tab.count(css(".answer circle")) == 10 and tab.count(css(".answer rect")) == 0
+  expect tab.texts(css(".key-yours, .key-early")) == ["Your ten cables, and their trend"]
 }
