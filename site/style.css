@@ -129,6 +129,14 @@ main { display: grid; grid-template-columns: minmax(0, 1fr) }
   .length { font-size: 30px }
 }
 
+/* On an upright phone, the title takes two lines so that the header keeps to one row. */
+@media (max-width: 480px) {
+  .app > header { flex-wrap: nowrap; gap: 4px }
+  .app > header h1 { font-size: 15px; line-height: 1.1; white-space: normal }
+  .open-notebook { padding-inline: 6px }
+  .open-notebook svg { display: none }
+}
+
 /* On a narrow or an upright one, the panel goes below the scenery. */
 @media (max-width: 660px), (orientation: portrait) {
   .screen { grid-template: clamp(300px, 48svh, 430px) 1fr / minmax(0, 1fr) }

@@ -2,8 +2,11 @@
 import icons { Icon }
 import widgets/dialog
 import widgets/tooltips
+import ./chart { ChartSoFar }
 import ./game { Game }
+import ./logbook { Logbook }
 import ./motion
+import ./notebook { Notebook }
 import ./progress { Progress }
 import ./replay { Replay }
 import ./report { Report }
@@ -21,6 +24,9 @@ claim before session.make(move) {
 
 claim never uses Storage.set except [session.make]
 
+// Only the game's own screens make moves, so nothing in the notebook does.
+claim never uses session.make except [Welcome, Playing, ask_to_start_over]
+
 // Each game's towers are drawn by lot, since the player has seen the answers to the last game's.
 claim before session.make(move) {
   if move is :start(seed) {
@@ -33,9 +39,9 @@ claim before session.make(move) {
 claim never uses motion.ride_out except [Replay.new, Replay.outcome]
 claim never uses Game.lock except [session.make]
 
-// The best cable, and any cable's timing, are only worked out by the screens that follow a lock and
-// in scoring an Answer.
-claim never uses timing.best_cable except [Storm, Report, Replay.outcome]
+// The best cable, and any cable's timing, are only worked out by the screens that follow a lock,
+// and in scoring, listing or plotting an Answer.
+claim never uses timing.best_cable except [Storm, Report, Replay.outcome, Logbook, ChartSoFar]
 claim never uses timing.meters_for except [Storm, Report, Replay.new, Replay.outcome]
 claim never uses timing.seconds_for except [Storm, Report]
 
@@ -53,9 +59,14 @@ action ask_to_start_over(seen: Game) {
 }
 
 view Page() {
+  var is_notebook_open = false
+
   <div class="app dark">
     <header>
       <h1>"Match the Tower’s Sway"</h1>
+      <button class="ghost open-notebook" on.click={@is_notebook_open = true}>
+        <Icon name={icons.notebook_pen}/>"Notebook"
+      </button>
       if session.current is some(played) {
         <Progress game={played}/>
         <button
@@ -69,25 +80,32 @@ view Page() {
       }
     </header>
     <main>
-      if session.current is some(played) { <Playing game={played}/> } else { <Welcome/> }
+      if session.current is some(played) {
+        <Playing game={played} is_paused={@is_notebook_open}/>
+      } else {
+        <Welcome/>
+      }
     </main>
+    if @is_notebook_open { <Notebook on.close={@is_notebook_open = false}/> }
     <dialog.ConfirmDialog/>
     <tooltips.Tooltips/>
   </div>
 }
 
-view Playing(game: Game) {
+view Playing(game: Game, is_paused: Bool) {
   match game.stage() {
     :open(tower) => <Tuning
       key={tower}
       tower={tower}
       index={game.at}
+      is_paused={is_paused}
       on.lock={session.lock(game, value)}
     />
     :locked(answer) => <Storm
       key={answer}
       answer={answer}
       index={game.at}
+      is_paused={is_paused}
       on.leave={session.leave(game)}
     />
     :over => <Report answers={game.answers()} on.again={session.start()}/>

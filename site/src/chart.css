@@ -6,6 +6,9 @@ svg { display: block; width: 100%; max-height: max(380px, 100dvh - 190px); overf
 .key-straight { --key: var(--soft-ink) }
 .legend .key-straight::before { border-top-style: dotted }
 .legend .key-early::before { width: 11px; height: 11px; margin-bottom: -1px; border: 2px solid var(--yours) }
+.legend :is(.key-dot, .key-target)::before { width: 11px; height: 11px; margin-bottom: -1px; border-radius: 50% }
+.legend .key-dot::before { border: 0; background: var(--yours) }
+.legend .key-target::before { border: 2px solid var(--best) }
 
 .grid { stroke: var(--line) }
 .tick, .title { fill: var(--soft-ink); font-size: 14px }

@@ -41,22 +41,46 @@ pub view Chart(answers: [Answer], finding: Finding) {
         <span class="key-straight">"If timing kept pace with length"</span>
       </p>
     </figcaption>
-    <svg
-      viewBox="-54 -18 {width + 76.0} {height + 78.0}"
-      role="img"
-      aria-label="Your cables against a real pendulum’s curve. The table below has the figures."
+    <Plot
+      answers={answers}
+      caught_on_at={finding.caught_on_at}
+      label="Your cables against a real pendulum’s curve. The table below has the figures."
     >
-      <Axes/>
       <polyline class="straight" points={curve(0, 80, seconds => seconds / 2.0)}/>
       <polyline class="truth" points={curve(0, 77, timing.meters_for)}/>
       <polyline
         class="trend"
         points={curve(quickest_period, slowest_period, seconds => finding.rule.meters_for(seconds))}
       />
-      for i, answer in answers key i { <Miss answer={answer}/> }
-      for i, answer in answers key i { <Dot answer={answer} number={i + 1} is_early={finding.is_early(i + 1)}/> }
-    </svg>
+    </Plot>
   </figure>
+}
+
+// The dots alone, for a player who has yet to find their pattern.
+pub view ChartSoFar(answers: [Answer]) {
+  <figure class="chart">
+    <figcaption class="legend">
+      <span class="key-dot">"Your cable"</span>
+      <span class="key-target">"The best cable"</span>
+    </figcaption>
+    <Plot
+      answers={answers}
+      caught_on_at={none}
+      label="Your cables so far, each joined to its best. The table has the figures."
+    ></Plot>
+  </figure>
+}
+
+// Its children are drawn under the dots.
+view Plot(answers: [Answer], caught_on_at: Int?, label: Str, children: view()) {
+  <svg viewBox="-54 -18 {width + 76.0} {height + 78.0}" role="img" aria-label={label}>
+    <Axes/>
+    children()
+    for i, answer in answers key i { <Miss answer={answer}/> }
+    for i, answer in answers key i {
+      <Dot answer={answer} number={i + 1} is_early={caught_on_at is some(turn) and i + 1 < turn}/>
+    }
+  </svg>
 }
 
 view Axes() {

@@ -57,6 +57,15 @@ pub fn Game.answers(self) -> List<Answer> {
   List.filled_by(@cables.size, i => Answer { tower: @towers[i], cable: @cables[i] })
 }
 
+// The answers for the towers that the player has left behind. The tower in play isn't among them
+// even once it's locked, so that its result isn't given away before its storm.
+pub fn Game.left_behind(self) -> List<Answer> {
+  claim result.size == @at
+  claim every i in 0..@at { result[i].tower == @towers[i] and result[i].cable == @cables[i] }
+
+  @answers()[..@at]
+}
+
 // This and `leave` are told which tower the player was looking at, and do nothing if the game has
 // moved on since, as it may have in another tab.
 pub fn Game.lock(edit self, index: Int, cable: Cable) {

@@ -160,6 +160,3 @@ pub fn Finding.advice(self) -> Text {
 }
 
 pub fn Finding.is_rough(self) -> Bool { @caught_on_at is none and @rule.verdict() == :scattered }
-
-// Whether the player had yet to catch on at the tower that has this number.
-pub fn Finding.is_early(self, number: Int) -> Bool { @caught_on_at is some(turn) and number < turn }

@@ -29,7 +29,7 @@ fn entry_of(number: Int, outcome: Outcome) -> Entry {
   }
 }
 
-pub view Logbook(outcomes: [Outcome]) {
+pub view Logbook(outcomes: [Outcome], label: Str) {
   live entries = List.filled_by(outcomes.size, i => entry_of(i + 1, outcomes[i]))
   live columns = [
     data_table.column("number", "#"),
@@ -42,15 +42,17 @@ pub view Logbook(outcomes: [Outcome]) {
   ]
   live table = data_table.table(@entries, entry => "{entry.number}", @columns)
 
-  <data_table.Table table={@table} label="Your ten towers" cards={false}>
-    view cell(entry, field) {
-      match field {
-        "period" => "{seconds_text(from_tenths(entry.period))}"
-        "cable" => "{meters_text(entry.cable)}"
-        "best" => "{meters_text(entry.best)}"
-        "cut" => "{entry.cut}%"
-        else => "{@table.cell_text(entry, field)}"
+  <section class="logbook">
+    <data_table.Table table={@table} label={label} cards={false}>
+      view cell(entry, field) {
+        match field {
+          "period" => "{seconds_text(from_tenths(entry.period))}"
+          "cable" => "{meters_text(entry.cable)}"
+          "best" => "{meters_text(entry.best)}"
+          "cut" => "{entry.cut}%"
+          else => "{@table.cell_text(entry, field)}"
+        }
       }
-    }
-  </data_table.Table>
+    </data_table.Table>
+  </section>
 }

@@ -4,8 +4,7 @@ import ./replay { Replay }
 import ./tower { tower_count }
 
 pub view Progress(game: Game) {
-  // The tower in play is left out, so that its result isn't given away before its storm.
-  live points = game.answers()[..game.at].map(answer => Replay(answer).outcome().points)
+  live points = game.left_behind().map(answer => Replay(answer).outcome().points)
 
   <ol class="progress" aria-label="Your towers">
     for index in 0..tower_count {

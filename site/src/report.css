@@ -8,10 +8,4 @@ dt, dd { color: inherit; font-size: 13px }
 dd strong { display: block; font-size: 34px; line-height: 1.15 }
 
 .total strong { font-size: 28px }
-.logbook { grid-column: 1 / -1; padding: 12px 24px; border-radius: 16px; background: var(--panel) }
-
-@media (max-width: 760px) {
-  .logbook { padding: 8px 14px }
-  .logbook :global(:is(th, td)) { padding-inline: 3px; font-size: 12px }
-  .logbook :global(:is(th, td):nth-child(6)) { display: none }
-}
+.report > :global(.logbook) { grid-column: 1 / -1 }

@@ -42,7 +42,7 @@ pub view Report(answers: [Answer], on.again) {
       </div>
       <footer><button class="step" on.click={on.again()}>"Play ten new towers"</button></footer>
     </section>
-    <section class="logbook"><Logbook outcomes={@outcomes}/></section>
+    <Logbook outcomes={@outcomes} label="Your ten towers"/>
   </div>
 }
 

@@ -15,12 +15,12 @@ import ./sway_trace { SwayTrace }
 import ./timing { meters_text }
 import ./tower { Tower, tower_count }
 
-pub view Storm(answer: Answer, index: Int, on.leave) {
+pub view Storm(answer: Answer, index: Int, is_paused: Bool, on.leave) {
   var is_over = false
 
   live replay = Replay(answer)
-  live storm_clock = stopwatch(not @is_over)
-  live calm_clock = stopwatch(@is_over)
+  live storm_clock = stopwatch(not @is_over and not is_paused)
+  live calm_clock = stopwatch(@is_over and not is_paused)
   live grace = grace_period()
 
   // This is none once the storm is over.

@@ -12,7 +12,7 @@ import ./stopwatch { stopwatch }
 import ./timing { Cable, meters_text, shortest_cable }
 import ./tower { Tower }
 
-pub view Tuning(tower: Tower, index: Int, on.lock: Cable) {
+pub view Tuning(tower: Tower, index: Int, is_paused: Bool, on.lock: Cable) {
   var is_watching = true
 
   // The id of the pointer that's holding the weight.
@@ -22,7 +22,7 @@ pub view Tuning(tower: Tower, index: Int, on.lock: Cable) {
   // that they never made.
   var chosen: Cable? = none
 
-  live clock = stopwatch(@is_watching)
+  live clock = stopwatch(@is_watching and not is_paused)
   live grace = grace_period()
   live cable = @chosen else shortest_cable
   live can_lock = @chosen is not none and not @grace.is_running
@@ -33,6 +33,13 @@ pub view Tuning(tower: Tower, index: Int, on.lock: Cable) {
 
     @grace.begin()
     @is_watching = false
+  }
+
+  // A dialog takes the pointer away, so its release might never be heard.
+  task drop_weight {
+    run while is_paused
+
+    @held_by = none
   }
 
   fn watch_again() {
