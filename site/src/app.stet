@@ -1,6 +1,7 @@
 // The page's frame, and which screen goes with each stage of the game.
 import icons { Icon }
 import widgets/dialog
+import widgets/toasts
 import widgets/tooltips
 import ./chart { ChartSoFar }
 import ./game { Game }
@@ -16,13 +17,13 @@ import ./timing
 import ./tuning { Tuning }
 import ./welcome { Welcome }
 
-// A game in play is thrown away only if the player has agreed to it. The only way to save is
+// A game in play is thrown away only if the player has agreed to it. The only way to save one is
 // `session.make`, whose moves never land on a game that the player didn't see.
 claim before session.make(move) {
   if move is :abandon(_) { dialog.confirm returned true }
 }
 
-claim never uses Storage.set except [session.make]
+claim never uses Storage.set except [session.make, session.keep]
 
 // Only the game's own screens make moves, so nothing in the notebook does.
 claim never uses session.make except [Welcome, Playing, ask_to_start_over]
@@ -88,6 +89,7 @@ view Page() {
     </main>
     if @is_notebook_open { <Notebook on.close={@is_notebook_open = false}/> }
     <dialog.ConfirmDialog/>
+    <toasts.ToastList/>
     <tooltips.Tooltips/>
   </div>
 }

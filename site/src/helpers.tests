@@ -2,6 +2,7 @@
 import json
 import test_tabs { BrowserTab, css, open_blank_tab }
 import ./game { Game }
+import ./history { History }
 
 // Its towers' periods are 3.8, 4.7, 2.0, 4.2, 3.2, 6.4, 2.8, 5.8, 5.0 and 6.6 seconds. The first is
 // The Needle, which has a 15 m shaft.
@@ -70,6 +71,25 @@ pub fn played_with(cables: [Int], seed: Int = 7) -> Game {
   }
 
   played
+}
+
+// The same, but still on the tenth tower, whose cable is locked.
+pub fn nearly_finished(cables: [Int], seed: Int = 7) -> Game {
+  var played = played_with(cables[..9], seed: seed)
+  played.lock(9, played.towers[9].fit(cables[9]))
+  played
+}
+
+// Saves a nearly finished game as another tab would, and finishes it in this one.
+pub fn finish(tab: BrowserTab, cables: [Int], seed: Int = 7) {
+  tab.store(:local, "tower-sway", save_text(nearly_finished(cables, seed: seed)))
+  tab.click("Skip to the result")
+  tab.click("See your chart")
+}
+
+pub fn saved_history(tab: BrowserTab) -> History {
+  text = tab.stored(:local, "tower-sway-history") else return History()
+  json.try_decode<History>(text) else panic("the past games can't be read")
 }
 
 data Save { game: Game? }

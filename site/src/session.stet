@@ -1,13 +1,18 @@
-// The game in play. It's saved after every move and shared by every tab, so neither a reload nor a
-// second tab can reopen an answer.
+// The game in play and the past games. They're saved after every move and shared by every tab, so
+// neither a reload nor a second tab can reopen an answer.
 import json { Json }
 import storage
+import widgets/toasts
 import ./game { Game }
+import ./history { History }
 import ./moves { Move }
 import ./timing { Cable }
 
 data Saved { game: Game? = none }
 Saved is Json
+
+const game_key = "tower-sway"
+const history_key = "tower-sway-history"
 
 // Every save is padded to this many bytes, so that a game takes all the room that it needs at its
 // start. If a lock didn't fit, a reload would reopen a tower whose answer had been seen.
@@ -15,14 +20,71 @@ const save_size = 4000
 
 fn padded_text(value: Saved) -> Text { json.encode(value).pad_end(save_size) }
 
-live saved = storage.slot("tower-sway", Saved {}, to_text: padded_text)
+live saved = storage.slot(game_key, Saved {}, to_text: padded_text)
 pub live current = @saved.value.game
+
+// Past games have a key of their own, so that one that doesn't fit can't hold back a lock. This
+// slot is only read. If it refused a save itself, it would go on showing games that a reload would
+// lose.
+live kept = storage.slot(history_key, History())
+pub live past = @kept.value
 
 // This does nothing while a game is in play.
 pub fn start() { make(:start(Random.below(1_000_000_000))) }
 
 pub fn lock(seen: Game, cable: Cable) { make(:lock(seen, cable)) }
-pub fn leave(seen: Game) { make(:leave(seen)) }
+
+pub fn leave(seen: Game) {
+  make(:leave(seen))
+  warn_if_left_out()
+}
+
 pub fn abandon(seen: Game) { make(:abandon(seen)) }
 
-fn make(move: Move) { @saved.change(it => moves.make(edit it.game, move)) }
+// A move may replace a finished game, or finish one.
+fn make(move: Move) {
+  catch_up()
+  @saved.change(it => moves.make(edit it.game, move))
+  catch_up()
+}
+
+// The saved game may have been finished before there was a notebook, or when there was no room.
+task take_in_saved_game {
+  catch_up()
+  warn_if_left_out()
+}
+
+// Puts the saved game among the past ones, if it's finished and hasn't been put there yet.
+pub fn catch_up() {
+  @kept.read_again()
+  text = Storage.get(:local, game_key) else return
+  var next = copy @kept.value
+  next.follow(json.try_decode<Saved>(text)?.game)
+  if next == @kept.value { return }
+  keep(next, spare: max(0, save_size - text.size))
+  @kept.read_again()
+}
+
+// It's only saved if that leaves `spare` bytes, which a game from before the padding still needs.
+fn keep(next: History, spare: Int = 0) {
+  claim before Storage.set(_, key, _) { key != game_key }
+
+  if @kept.is_unreadable {
+    _ = Storage.set(:local, "{history_key}.unread", Storage.get(:local, history_key))
+  }
+
+  text = json.encode(next)
+  if Storage.set(:local, history_key, text + " ".repeat(spare)) and spare > 0 {
+    _ = Storage.set(:local, history_key, text)
+  }
+}
+
+fn warn_if_left_out() {
+  if @current is some(played) and @past.is_missing(played) {
+    toasts.show(
+      "Your browser has no room to keep this game in the notebook.",
+      kind: :warning,
+      duration: 15s,
+    )
+  }
+}

@@ -1,7 +1,10 @@
 // A tab that's frozen doesn't hear what other tabs save, so it can offer moves that are out of
 // date.
 import test_tabs { BrowserTab, css, open_tab }
-import ./helpers { known_game, open_game, open_save, played_by, save_text, saved_game }
+import ./helpers {
+  best_cables, finish, known_game, learner, nearly_finished, open_game, open_save, played_by,
+  played_with, save_text, saved_game, saved_history,
+}
 
 with test_tabs
 
@@ -96,7 +99,7 @@ test "after the first save, none needs more room than the one before it" {
   }
 
   expect sizes == sizes.sorted().reversed()
-  expect tab.stored_keys(:local) == ["tower-sway"]
+  expect tab.stored_keys(:local) == ["tower-sway", "tower-sway-history"]
 }
 
 test "every game's save is the same size, and reads back" (seed: Int, length: u8, towers: u8) {
@@ -157,4 +160,113 @@ test "whatever is pressed in a tab that's out of date, the saved game stays as i
   for label in presses.split('|') { tab.click(label) }
   expect tab.is_visible("Tower {reached + 1} of 10")
   expect saved_game(tab) == in_play
+}
+
+const no_room = "Your browser has no room to keep this game in the notebook."
+
+test "a game is kept when its chart is asked for, and not before" {
+  tab = open_game(nearly_finished(learner))
+  tab.click("Skip to the result")
+  tab.reload()
+  tab.click("Skip to the result")
+  expect saved_history(tab).games == []
+  tab.click("See your chart")
+  expect saved_history(tab).games == [played_with(learner)] and not tab.is_visible(no_room)
+}
+
+test "a tab that's out of date doesn't keep a game again, whatever the other tab has done since" {
+  presses = each("", "Play ten new towers", "Start over|Yes, start over")
+  first = open_game(nearly_finished(learner))
+  for label in "Skip to the result|See your chart|{presses}".split('|') {
+    if label != "" { first.click(label) }
+  }
+
+  late = open_save(save_text(nearly_finished(learner)), browser: "late")
+  late.click("Skip to the result")
+  for key in first.stored_keys(:local) {
+    late.store(:local, key, first.stored(:local, key), is_heard: false)
+  }
+
+  late.click("See your chart")
+  expect not late.is_visible(no_room)
+  late.reload()
+  expect saved_history(late).games == [played_with(learner)]
+}
+
+test "a game that the old page finishes in another tab is kept before it's replaced" {
+  is_heard = each(false, true)
+  tab = open_tab("/")
+  tab.store(:local, "tower-sway", save_text(played_with(learner)), is_heard: is_heard)
+  tab.click(if is_heard { "Play ten new towers" } else { "Start" })
+  expect saved_history(tab).games == [played_with(learner)] and saved_game(tab).at == 0
+}
+
+test "damaged past games are set aside, and the game in play goes on" {
+  tab = open_game(known_game())
+  tab.store(:local, "tower-sway-history", `{"games":[7]}`)
+  tab.reload()
+  answer_with(tab, 20)
+  expect saved_game(tab).cables == [20]
+  finish(tab, learner)
+  expect saved_history(tab).games == [played_with(learner)]
+  expect tab.stored(:local, "tower-sway-history.unread") == `{"games":[7]}`
+}
+
+// Opens a save in a Chromium where another page of the same site has left only this many bytes,
+// less about 100 for the key that Stet adds at a page's first save.
+fn open_with_room(bytes: Int, text: Str) -> BrowserTab {
+  tab = open_tab("/")
+  _ = tab.bounding_box(css("main"))
+  tab.click("Start")
+  tab.store(:local, "tower-sway", text)
+  used = "x".size + "tower-sway".size + text.size
+  tab.store(:local, "x", "x".repeat(5 * 1024 * 1024 - used - bytes))
+  tab.reload()
+  tab.set_frame_rate(2)
+  tab
+}
+
+test "with no room for a past game, the page says so, and the next game's locks are still saved" {
+  set_time_limit(120s)
+  tab = open_with_room(1000, padded_text(Saved { game: nearly_finished(learner) }))
+  tab.click("Skip to the result")
+  tab.click("See your chart")
+  expect tab.is_visible(no_room) and tab.is_visible("You caught on at tower 6")
+  expect saved_game(tab).at == 10 and saved_history(tab).games == []
+  tab.click("Dismiss")
+  tab.click("Play ten new towers")
+  answer_with(tab, 20)
+  expect not tab.has_text(css("body"), "couldn't be saved")
+  tab.reload()
+  expect tab.has_text(css(".panel"), "locked at 2.0 m")
+}
+
+test "a past game doesn't take the room that a save from before the padding needs to grow" {
+  set_time_limit(120s)
+  var history = History()
+  history.follow(played_with(learner))
+  text = save_text(played_with(learner))
+  needed = "tower-sway-history".size + json.encode(history).size + save_size - text.size
+
+  // Either way there's room for the past game by itself, since the save has over 400 bytes to grow.
+  has_room = each(false, true)
+  tab = open_with_room(if has_room { needed + 200 } else { needed }, text)
+  expect tab.is_visible(no_room) == not has_room
+  if not has_room { tab.click("Dismiss") }
+  tab.click("Play ten new towers")
+  answer_with(tab, 20)
+  expect saved_game(tab).cables == [20]
+  expect saved_history(tab).games.size == if has_room { 1 } else { 0 }
+}
+
+test "a game that didn't fit is kept once there's room, and the earlier ones are untouched" {
+  tab = open_tab("/")
+  finish(tab, best_cables)
+  tab.set_storage_full(true)
+  save_unheard(tab, played_with(learner))
+  tab.reload()
+  expect tab.is_visible(no_room) and saved_history(tab).games == [played_with(best_cables)]
+  tab.set_storage_full(false)
+  if each(false, true) { tab.reload() } else { tab.click("Play ten new towers") }
+  expect saved_history(tab).games == [played_with(best_cables), played_with(learner)]
 }
