@@ -5,6 +5,7 @@ import widgets/toasts
 import widgets/tooltips
 import ./chart { ChartSoFar }
 import ./game { Game }
+import ./intuition
 import ./logbook { Logbook }
 import ./motion
 import ./notebook { Notebook }
@@ -41,8 +42,8 @@ claim never uses motion.ride_out except [Replay.new, Replay.outcome]
 claim never uses Game.lock except [session.make]
 
 // The best cable, and any cable's timing, are only worked out by the screens that follow a lock,
-// and in scoring, listing or plotting an Answer.
-claim never uses timing.best_cable except [Storm, Report, Replay.outcome, Logbook, ChartSoFar]
+// and in scoring, judging, listing or plotting Answers.
+claim never uses timing.best_cable except [Storm, Report, Replay.outcome, Logbook, ChartSoFar, intuition.judge]
 claim never uses timing.meters_for except [Storm, Report, Replay.new, Replay.outcome]
 claim never uses timing.seconds_for except [Storm, Report]
 
@@ -110,6 +111,8 @@ view Playing(game: Game, is_paused: Bool) {
       is_paused={is_paused}
       on.leave={session.leave(game)}
     />
-    :over => <Report answers={game.answers()} on.again={session.start()}/>
+    :over => <Report answers={game.answers()}>
+      <footer><button class="step" on.click={session.start()}>"Play ten new towers"</button></footer>
+    </Report>
   }
 }

@@ -26,9 +26,9 @@ fn curve(from: Int, to: Int, meters_for: fn(F64) -> F64) -> Text {
   points.join(" ")
 }
 
-pub view Chart(answers: [Answer], finding: Finding) {
+pub view Chart(answers: [Answer], finding: Finding, id_prefix: Literal) {
   <figure class="chart">
-    <figcaption id="chart-key">
+    <figcaption id="{id_prefix}chart-key">
       <h3>"How slowly timing grows with length"</h3>
       <p class="legend">
         <span class="key-best">"A real pendulum"</span>
@@ -44,6 +44,7 @@ pub view Chart(answers: [Answer], finding: Finding) {
     <Plot
       answers={answers}
       caught_on_at={finding.caught_on_at}
+      id_prefix={id_prefix}
       label="Your cables against a real pendulum’s curve. The table below has the figures."
     >
       <polyline class="straight" points={curve(0, 80, seconds => seconds / 2.0)}/>
@@ -66,19 +67,20 @@ pub view ChartSoFar(answers: [Answer]) {
     <Plot
       answers={answers}
       caught_on_at={none}
+      id_prefix="so-far-"
       label="Your cables so far, each joined to its best. The table has the figures."
     ></Plot>
   </figure>
 }
 
 // Its children are drawn under the dots.
-view Plot(answers: [Answer], caught_on_at: Int?, label: Str, children: view()) {
+view Plot(answers: [Answer], caught_on_at: Int?, id_prefix: Literal, label: Str, children: view()) {
   <svg viewBox="-54 -18 {width + 76.0} {height + 78.0}" role="img" aria-label={label}>
     <Axes/>
     children()
     for i, answer in answers key i { <Miss answer={answer}/> }
     for i, answer in answers key i {
-      <Dot answer={answer} number={i + 1} is_early={caught_on_at is some(turn) and i + 1 < turn}/>
+      <Dot answer={answer} id_prefix={id_prefix} number={i + 1} is_early={caught_on_at is some(turn) and i + 1 < turn}/>
     }
   </svg>
 }
@@ -109,11 +111,11 @@ view Miss(answer: Answer) {
   <circle class="target" cx={@best} cy={@y} r="4.5"/>
 }
 
-view Dot(answer: Answer, number: Int, is_early: Bool) {
+view Dot(answer: Answer, id_prefix: Literal, number: Int, is_early: Bool) {
   live tower = answer.tower
 
   <g
-    id="answer-{number}"
+    id="{id_prefix}answer-{number}"
     class="answer"
     class.early={is_early}
     transform="translate({x_of(from_tenths(answer.cable))} {y_of(@tower.seconds())})"

@@ -87,6 +87,17 @@ pub fn finish(tab: BrowserTab, cables: [Int], seed: Int = 7) {
   tab.click("See your chart")
 }
 
+// Saves these as the past games, as another tab would.
+pub fn store_past(tab: BrowserTab, games: [Game], is_heard: Bool = true) {
+  var history = History()
+  for played in games {
+    history.follow(played)
+    history.follow(none)
+  }
+
+  tab.store(:local, "tower-sway-history", json.encode(history), is_heard: is_heard)
+}
+
 pub fn saved_history(tab: BrowserTab) -> History {
   text = tab.stored(:local, "tower-sway-history") else return History()
   json.try_decode<History>(text) else panic("the past games can't be read")

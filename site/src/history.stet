@@ -34,6 +34,16 @@ pub fn History.new() -> History {
   History { games: [], dropped: 0, taken_in: none }
 }
 
+pub data PastGame { number: Int, game: Game }
+
+// The oldest is first.
+pub fn History.numbered(self) -> List<PastGame> {
+  claim result.size == @games.size
+  claim every i, kept in result { kept.game == @games[i] and kept.number == @dropped + i + 1 }
+
+  List.filled_by(@games.size, i => PastGame { number: @dropped + i + 1, game: @games[i] })
+}
+
 // Whether this game is finished, and has yet to be taken in.
 pub fn History.is_missing(self, played: Game) -> Bool {
   played.at == tower_count and @taken_in != mark_of(played)
@@ -63,6 +73,17 @@ pub fn History.follow(edit self, saved: Game?) {
   } else {
     @taken_in = none
   }
+}
+
+// The position of the highest total, or the earliest of them on a tie.
+pub fn first_highest(totals: [Int]) -> Int? {
+  claim (result is none) == totals.is_empty()
+  claim if result is some(at) {
+    0 <= at < totals.size
+      and every i, total in totals { if i < at { total < totals[at] } else { total <= totals[at] } }
+  }
+
+  totals.find(try totals.max())
 }
 
 fn followed(take history: History, saved: Game?) -> History {

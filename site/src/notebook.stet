@@ -3,25 +3,68 @@ import icons { Icon }
 import widgets/dialog
 import ./chart { ChartSoFar }
 import ./game { Answer }
+import ./history { PastGame }
 import ./logbook { Logbook }
+import ./past_games { PastGames }
 import ./replay { Replay }
+import ./report { Report }
 import ./session
 
+// Scoring twenty games takes a moment, so this is kept from one opening to the next.
+live lines = past_games.lines_of(session.past)
+
 pub view Notebook(on.close) {
+  var chosen: PastGame? = none
+
+  live games = session.past.numbered()
+
+  // Another tab may drop or forget the game that's being looked at.
+  live shown = @games.first_where(kept => @chosen == kept)
+
+  // This tab may not have heard of another's games.
+  task refresh { session.catch_up() }
+
+  fn go_back(from: Int) {
+    @chosen = none
+    Window.focus("game-{from}")
+  }
+
   <dialog.Dialog class="notebook" aria-label="Notebook" on.close={on.close()}>
     <header>
-      <h2>"Notebook"</h2>
+      if @shown is some(kept) {
+        <button class="ghost" on.click={go_back(kept.number)}>
+          <Icon name={icons.arrow_left}/>"Back"
+        </button>
+        <h2>"Game {kept.number}"</h2>
+      } else {
+        <h2>"Notebook"</h2>
+      }
       <button class="ghost" autofocus on.click={on.close()}><Icon name={icons.x}/>"Close"</button>
     </header>
     <div class="pages">
-      <section class="this-game">
-        <h3>"This game"</h3>
-        if session.current is some(played) and played.stage() != :over {
-          <ThisGame answers={played.left_behind()}/>
-        } else {
-          <p class="blank">"No game is in play."</p>
-        }
-      </section>
+      if @shown is some(kept) {
+        <Report answers={kept.game.answers()} id_prefix="past-"></Report>
+      } else {
+        <section class="this-game">
+          <h3>"This game"</h3>
+          if session.current is some(played) and played.stage() != :over {
+            <ThisGame answers={played.left_behind()}/>
+          } else {
+            <p class="blank">"No game is in play."</p>
+          }
+        </section>
+        <section class="past-games">
+          <h3>"Past games"</h3>
+          if @lines.is_empty() {
+            <p class="blank">"No past games yet. Each game that you finish is kept here."</p>
+          } else {
+            <PastGames
+              lines={@lines}
+              on.choose={@chosen = @games.first_where(kept => kept.number == value)}
+            />
+          }
+        </section>
+      }
     </div>
   </dialog.Dialog>
 }

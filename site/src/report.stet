@@ -6,16 +6,18 @@ import ./intuition
 import ./logbook { Logbook }
 import ./replay { Outcome, Replay }
 
-pub view Report(answers: [Answer], on.again) {
+// Its children end its panel. The notebook can show one over another, so that one's ids get a
+// prefix.
+pub view Report(answers: [Answer], id_prefix: Literal = "", children: view()) {
   live outcomes = answers.map(answer => Replay(answer).outcome())
   live finding = intuition.judge(answers)
   live half = @outcomes.size / 2
 
   <div class="screen report">
-    <ScrollIntoView id="chart-key"/>
-    <Chart answers={answers} finding={@finding}/>
+    <ScrollIntoView id="{id_prefix}chart-key"/>
+    <Chart answers={answers} finding={@finding} id_prefix={id_prefix}/>
     <section class="panel">
-      <hgroup id="verdict" tabindex="-1" autofocus>
+      <hgroup id="{id_prefix}verdict" tabindex="-1" autofocus>
         <p class="eyebrow">"The verdict"</p>
         <h2>{@finding.title()}</h2>
       </hgroup>
@@ -40,7 +42,7 @@ pub view Report(answers: [Answer], on.again) {
           "{total_of(@outcomes[..@half])} on the first five towers, {total_of(@outcomes[@half..])} on the last five"
         </small>
       </div>
-      <footer><button class="step" on.click={on.again()}>"Play ten new towers"</button></footer>
+      children()
     </section>
     <Logbook outcomes={@outcomes} label="Your ten towers"/>
   </div>

@@ -1,0 +1,139 @@
+import test_tabs { BrowserTab, css, open_tab }
+import ./helpers {
+  best_cables, finish, learner, nearly_finished, open_game, open_save, played_with, save_text,
+  store_past,
+}
+
+with test_tabs
+
+const learners_line = "Game 1 Highest 733 You caught on at tower 6"
+
+// Opens the notebook, reads its past games and closes it.
+fn listed(tab: BrowserTab) -> List<Text> {
+  tab.click("Notebook")
+  lines = tab.texts(css(".past-games tbody tr"))
+  expect tab.has_text(css(".past-games"), "No past games yet.") == lines.is_empty()
+  tab.click("Close")
+  lines
+}
+
+// The words of a closing screen, and where its dots and its trend are.
+fn report_in(tab: BrowserTab, part: Str) -> List<Text> {
+  var found = tab.texts(css("{part} :is(.chart, .panel > :not(footer), tbody tr)"))
+  found.push(tab.attribute(css("{part} .trend"), "points") else panic("there's no trend"))
+  for number in 1..=10 {
+    dot = css("{part} [id$='answer-{number}']")
+    found.push("{tab.attribute(dot, "transform") else ""} {tab.attribute(dot, "class") else ""}")
+  }
+
+  found
+}
+
+test "a game that two tabs finish is listed once, and opens as it was after a start over" {
+  set_time_limit(120s)
+  tab = open_game(nearly_finished(learner))
+  other = open_tab("/")
+  for shown in [tab, other] { shown.click("Skip to the result") }
+  expect listed(tab) == []
+  tab.click("See your chart")
+  closing = report_in(tab, "main")
+  expect listed(other) == [learners_line]
+  for shown in [tab, other] { shown.reload() }
+  expect listed(tab) == [learners_line]
+  other.close()
+
+  tab.click("Play ten new towers")
+  for _ in 1..=3 {
+    for label in "I’ve got it|Longer|Lock the cable|Skip to the result|Next tower".split('|') {
+      tab.click(label)
+    }
+  }
+
+  tab.click("Start over")
+  tab.click("Yes, start over")
+  expect listed(tab) == [learners_line]
+  tab.click("Notebook")
+  tab.click("Game 1")
+  expect report_in(tab, "dialog") == closing
+  expect tab.texts(css("dialog > header > *")) == ["Back", "Game 1", "Close"]
+  expect not tab.has_text(css("dialog"), "Play ten new towers")
+}
+
+test "the latest twenty are listed newest first, and the earliest of the highest is marked" {
+  set_time_limit(240s)
+  tab = open_tab("/")
+  for number in 1..=21 {
+    finish(tab, if number is 1 | 5 | 9 { best_cables } else { learner })
+  }
+
+  var expected = List<Text>()
+  for number in reverse 2..=21 {
+    expected.push(match number {
+      5 => "Game 5 Highest 1000 You feel the square root"
+      9 => "Game 9 1000 You feel the square root"
+      else => "Game {number} 733 You caught on at tower 6"
+    })
+  }
+
+  expect listed(tab) == expected
+
+  // A past game opens over the closing screen of another.
+  tab.click("Notebook")
+  tab.click("Game 9")
+  expect tab.texts(css("dialog .total p")) == ["1000 of 1000 points"]
+  expect tab.count(css("#chart-key, #verdict, #answer-1")) == 3
+}
+
+test "a game that was finished before there was a notebook becomes game 1" {
+  tab = open_save(save_text(played_with(best_cables)).pad_end(4000))
+  tab.reload()
+  tab.reload()
+  tab.click("Play ten new towers")
+  expect listed(tab) == ["Game 1 Highest 1000 You feel the square root"]
+}
+
+test "a tab that missed another's games lists them all the same" {
+  tab = open_tab("/")
+  store_past(tab, [played_with(learner)], is_heard: false)
+  expect listed(tab) == [learners_line]
+}
+
+test "the keyboard opens a past game, and comes back to its line" {
+  tab = open_tab("/")
+  store_past(tab, [played_with(learner), played_with(best_cables)])
+  tab.press_in("Notebook", "enter")
+
+  // The table itself is a stop, and then come games 2 and 1.
+  for key in ["tab", "tab", "tab", "enter"] { tab.press(key) }
+  expect tab.is_visible("You caught on at tower 6") and tab.is_focused(css("dialog hgroup"))
+  for key in ["shift+tab", "shift+tab", "enter"] { tab.press(key) }
+  expect tab.is_focused("Game 1")
+}
+
+test "the list comes back if another tab takes away the game that's being looked at" {
+  tab = open_tab("/")
+  store_past(tab, [played_with(learner)])
+  tab.click("Notebook")
+  tab.click("Game 1")
+  store_past(tab, [played_with(best_cables)])
+  expect tab.texts(css("tbody tr")) == ["Game 1 Highest 1000 You feel the square root"]
+}
+
+test "on a phone, a game from the foot of the list opens on its chart, and nothing spills out" {
+  set_time_limit(120s)
+  (width, height) = each((340, 640), (740, 320))
+  tab = open_game(played_with(learner[..3]))
+  tab.set_frame_rate(2)
+  tab.resize(width, height)
+  store_past(tab, List.filled_by(20, seed => played_with(learner, seed: seed)))
+  tab.tap("Notebook")
+  expect not tab.overflows_horizontally(css("dialog, .past-list div:has(> table)"))
+  tab.tap("Game 1")
+  (header, caption) =
+    (tab.bounding_box(css("dialog > header")), tab.bounding_box(css("#past-chart-key")))
+  expect header.y + header.height <= caption.y and caption.y + caption.height <= F64(height)
+  expect not tab.overflows_horizontally(css("dialog"))
+  tab.tap("Back")
+  line = tab.bounding_box("Game 1")
+  expect header.y + header.height <= line.y and line.y + line.height <= F64(height)
+}
