@@ -5,6 +5,7 @@ import widgets/toasts
 import widgets/tooltips
 import ./chart { ChartSoFar }
 import ./game { Game }
+import ./history { History }
 import ./intuition
 import ./logbook { Logbook }
 import ./motion
@@ -25,6 +26,10 @@ claim before session.make(move) {
 }
 
 claim never uses Storage.set except [session.make, session.keep]
+
+// Past games are only forgotten if the player has agreed to it.
+claim before session.forget(_) { dialog.confirm returned true }
+claim never uses History.forget except [session.forget]
 
 // Only the game's own screens make moves, so nothing in the notebook does.
 claim never uses session.make except [Welcome, Playing, ask_to_start_over]

@@ -75,6 +75,15 @@ pub fn History.follow(edit self, saved: Game?) {
   }
 }
 
+// Forgets the games that the player was asked about. Another tab may have finished one since, and
+// that one stays.
+pub fn History.forget(edit self, seen: [Game]) {
+  claim @games == (old @games).filter(kept => not seen.has(kept)) and @dropped == 0
+
+  @games.retain(kept => not seen.has(kept))
+  @dropped = 0
+}
+
 // The position of the highest total, or the earliest of them on a tie.
 pub fn first_highest(totals: [Int]) -> Int? {
   claim (result is none) == totals.is_empty()
@@ -91,6 +100,11 @@ fn followed(take history: History, saved: Game?) -> History {
   history
 }
 
+fn forgotten(take history: History, seen: [Game]) -> History {
+  history.forget(seen)
+  history
+}
+
 // However many reloads and tabs offer a game, only the first has any effect.
 pub proof fn no_game_is_taken_in_twice(history: History, saved: Game?) {
   claim followed(followed(history, saved), saved) == followed(history, saved)
@@ -101,4 +115,10 @@ pub proof fn no_finished_game_is_missed(history: History, in_play: Game, finishe
   claim if in_play.at < tower_count and finished.at == tower_count {
     followed(followed(history, in_play), finished).games.last() == finished
   }
+}
+
+// A forgotten game doesn't come back, though it may still be the saved game.
+pub proof fn forgetting_lasts(history: History, saved: Game?, seen: [Game]) {
+  spec after = followed(forgotten(followed(history, saved), seen), saved)
+  claim every kept in after.games { not seen.has(kept) }
 }

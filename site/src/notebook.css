@@ -18,7 +18,8 @@ h2 { margin-right: auto; font-family: var(--font-heading); font-size: 22px }
 h3 { font-family: var(--font-sans); font-size: 19px }
 
 .pages { display: grid; grid-template-columns: minmax(0, 1fr); gap: 24px; margin: 0; padding: 20px }
-section { display: grid; grid-template-columns: minmax(0, 1fr); gap: 10px }
+section { display: grid; grid-template-columns: minmax(0, 1fr); gap: 10px; outline: none }
+.forget { justify-self: end }
 .blank { padding: 16px 24px; border-radius: 16px; background: var(--panel); color: var(--soft-ink) }
 .so-far { display: grid; grid-template-columns: repeat(auto-fit, minmax(min(100%, 560px), 1fr)); gap: 16px }
 

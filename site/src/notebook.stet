@@ -13,6 +13,22 @@ import ./session
 // Scoring twenty games takes a moment, so this is kept from one opening to the next.
 live lines = past_games.lines_of(session.past)
 
+action ask_to_forget() {
+  skip if running
+
+  // A finished game that there was no room for is forgotten along with the rest.
+  var seen = copy session.past.games
+  if session.current is some(played) and played.stage() == :over { seen.push(played) }
+  is_sure = await dialog.confirm(
+    "Forget past games?",
+    detail: "They can’t be brought back. Your current game stays as it is.",
+    accept: "Yes, forget them",
+    decline: "Keep them",
+    is_destructive: true,
+  )
+  if is_sure { session.forget(seen) }
+}
+
 pub view Notebook(on.close) {
   var chosen: PastGame? = none
 
@@ -53,7 +69,7 @@ pub view Notebook(on.close) {
             <p class="blank">"No game is in play."</p>
           }
         </section>
-        <section class="past-games">
+        <section class="past-games" tabindex="-1">
           <h3>"Past games"</h3>
           if @lines.is_empty() {
             <p class="blank">"No past games yet. Each game that you finish is kept here."</p>
@@ -62,6 +78,7 @@ pub view Notebook(on.close) {
               lines={@lines}
               on.choose={@chosen = @games.first_where(kept => kept.number == value)}
             />
+            <button class="forget" on.click={ask_to_forget()}>"Forget past games"</button>
           }
         </section>
       }

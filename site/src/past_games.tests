@@ -1,7 +1,7 @@
 import test_tabs { BrowserTab, css, open_tab }
 import ./helpers {
   best_cables, finish, learner, nearly_finished, open_game, open_save, played_with, save_text,
-  store_past,
+  saved_game, store_past,
 }
 
 with test_tabs
@@ -15,6 +15,10 @@ fn listed(tab: BrowserTab) -> List<Text> {
   expect tab.has_text(css(".past-games"), "No past games yet.") == lines.is_empty()
   tab.click("Close")
   lines
+}
+
+fn forget(tab: BrowserTab) {
+  for label in ["Notebook", "Forget past games", "Yes, forget them", "Close"] { tab.click(label) }
 }
 
 // The words of a closing screen, and where its dots and its trend are.
@@ -59,7 +63,7 @@ test "a game that two tabs finish is listed once, and opens as it was after a st
   expect not tab.has_text(css("dialog"), "Play ten new towers")
 }
 
-test "the latest twenty are listed newest first, and the earliest of the highest is marked" {
+test "the latest twenty are listed, with the earliest of the highest marked, until they're forgotten" {
   set_time_limit(240s)
   tab = open_tab("/")
   for number in 1..=21 {
@@ -82,6 +86,18 @@ test "the latest twenty are listed newest first, and the earliest of the highest
   tab.click("Game 9")
   expect tab.texts(css("dialog .total p")) == ["1000 of 1000 points"]
   expect tab.count(css("#chart-key, #verdict, #answer-1")) == 3
+  tab.click("Back")
+
+  tab.click("Forget past games")
+  tab.click("Keep them")
+  tab.click("Close")
+  expect listed(tab) == expected
+  forget(tab)
+  tab.reload()
+  expect listed(tab) == [] and tab.is_visible("Play ten new towers")
+  tab.click("Play ten new towers")
+  finish(tab, learner)
+  expect listed(tab) == [learners_line]
 }
 
 test "a game that was finished before there was a notebook becomes game 1" {
@@ -136,4 +152,71 @@ test "on a phone, a game from the foot of the list opens on its chart, and nothi
   tab.tap("Back")
   line = tab.bounding_box("Game 1")
   expect header.y + header.height <= line.y and line.y + line.height <= F64(height)
+}
+
+test "Escape declines to forget, and forgetting leaves the game in play and its cable alone" {
+  tab = open_game(played_with(learner[..3]))
+  store_past(tab, [played_with(learner)])
+  tab.click("I’ve got it")
+  tab.type("Cable length", "30")
+  before = tab.stored(:local, "tower-sway")
+  tab.click("Notebook")
+  tab.press_in("Forget past games", "enter")
+  tab.press("escape")
+  expect tab.is_visible("Game 1") and tab.is_focused("Forget past games")
+  tab.press("enter")
+  tab.press_in("Yes, forget them", "enter")
+  expect tab.has_text(css(".past-games"), "No past games yet.")
+  expect tab.count(css("dialog :focus")) == 1 and tab.count(css(".this-game .answer")) == 3
+  tab.press("escape")
+  expect tab.stored(:local, "tower-sway") == before and tab.texts(css(".length")) == ["3.0 m"]
+}
+
+test "a yes to forgetting doesn't take a game that another tab finished meanwhile" {
+  tab = open_tab("/")
+  finish(tab, best_cables)
+  other = open_tab("/")
+  tab.click("Notebook")
+  tab.click("Forget past games")
+  finish(other, learner)
+  tab.click("Yes, forget them")
+  tab.reload()
+  for shown in [tab, other] { expect listed(shown) == [learners_line] }
+}
+
+test "a tab that's out of date doesn't bring a forgotten game back" {
+  tab = open_tab("/")
+  finish(tab, best_cables)
+  forget(tab)
+
+  late = open_save(save_text(nearly_finished(best_cables)), browser: "late")
+  store_past(late, [played_with(learner)])
+  late.click("Skip to the result")
+  for key in tab.stored_keys(:local) {
+    late.store(:local, key, tab.stored(:local, key), is_heard: false)
+  }
+
+  late.click("See your chart")
+  late.click("Play ten new towers")
+  expect listed(late) == []
+}
+
+test "a game that there was no room for isn't listed, and is forgotten with the rest" {
+  tab = open_tab("/")
+  finish(tab, learner)
+  tab.set_storage_full(true)
+  tab.store(:local, "tower-sway", save_text(played_with(best_cables)))
+  expect listed(tab) == [learners_line]
+
+  // While the browser refuses every save, the page doesn't pretend to have forgotten.
+  forget(tab)
+  expect tab.is_visible("Your browser wouldn’t let the past games be forgotten.")
+  tab.click("Notebook")
+  expect tab.texts(css(".past-games tbody tr")) == [learners_line]
+
+  tab.set_storage_full(false)
+  tab.click("Forget past games")
+  tab.click("Yes, forget them")
+  tab.reload()
+  expect listed(tab) == [] and saved_game(tab) == played_with(best_cables)
 }

@@ -55,18 +55,29 @@ task take_in_saved_game {
 }
 
 // Puts the saved game among the past ones, if it's finished and hasn't been put there yet.
-pub fn catch_up() {
+pub fn catch_up() { _ = change_past((edit _past) => {}) }
+
+pub fn forget(seen: [Game]) {
+  if not change_past((edit past) => past.forget(seen)) {
+    toasts.show("Your browser wouldn’t let the past games be forgotten.", kind: :error)
+  }
+}
+
+// Starts from what's in storage, since this tab may be out of date. Returns false if it's refused.
+fn change_past(change: fn(edit History)) -> Bool {
   @kept.read_again()
-  text = Storage.get(:local, game_key) else return
-  var next = copy @kept.value
-  next.follow(json.try_decode<Saved>(text)?.game)
-  if next == @kept.value { return }
-  keep(next, spare: max(0, save_size - text.size))
+  game_text = Storage.get(:local, game_key) else ""
+  var next = copy @past
+  next.follow(json.try_decode<Saved>(game_text)?.game)
+  change(edit next)
+  if next == @past { return true }
+  keep(next, spare: max(0, save_size - game_text.size))
   @kept.read_again()
+  next == @past
 }
 
 // It's only saved if that leaves `spare` bytes, which a game from before the padding still needs.
-fn keep(next: History, spare: Int = 0) {
+fn keep(next: History, spare: Int) {
   claim before Storage.set(_, key, _) { key != game_key }
 
   if @kept.is_unreadable {
