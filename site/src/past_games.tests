@@ -1,3 +1,4 @@
+import random
 import test_tabs { BrowserTab, css, open_tab }
 import ./helpers {
   best_cables, finish, learner, nearly_finished, open_game, open_save, played_with, save_text,
@@ -143,6 +144,7 @@ test "on a phone, a game from the foot of the list opens on its chart, and nothi
   tab.resize(width, height)
   store_past(tab, List.filled_by(20, seed => played_with(learner, seed: seed)))
   tab.tap("Notebook")
+  behind = tab.bounding_box(css("main"))
   expect not tab.overflows_horizontally(css("dialog, .past-list div:has(> table)"))
   tab.tap("Game 1")
   (header, caption) =
@@ -152,6 +154,8 @@ test "on a phone, a game from the foot of the list opens on its chart, and nothi
   tab.tap("Back")
   line = tab.bounding_box("Game 1")
   expect header.y + header.height <= line.y and line.y + line.height <= F64(height)
+  tab.tap("Close")
+  expect tab.bounding_box(css("main")) == behind
 }
 
 test "Escape declines to forget, and forgetting leaves the game in play and its cable alone" {
@@ -219,4 +223,37 @@ test "a game that there was no room for isn't listed, and is forgotten with the 
   tab.click("Yes, forget them")
   tab.reload()
   expect listed(tab) == [] and saved_game(tab) == played_with(best_cables)
+}
+
+type Deed = finish | give_up | play_again | reload | forget
+
+test "whatever two tabs do, both list the games that a plain list would have" {
+  set_time_limit(240s)
+  var rng = random.new(each(1, 2, 3))
+  tabs = [open_tab("/"), open_tab("/")]
+  for tab in tabs { tab.set_frame_rate(1) }
+  var model = List<Text>()
+  for _ in 0..25 {
+    tab = tabs[rng.below(2)]
+    match Deed.all[rng.below(Deed.all.size)] {
+      :finish => {
+        finish(tab, learner, seed: rng.below(2))
+        (total, verdict) = (tab.texts(css(".total strong"))[0], tab.texts(css("h2"))[0])
+        model.insert(0, "Game {model.size + 1} {total} {verdict}")
+      }
+      :give_up => {
+        tab.store(:local, "tower-sway", save_text(nearly_finished(learner)))
+        tab.click("Start over")
+        tab.click("Yes, start over")
+      }
+      :play_again => if tab.count(css(".report")) == 1 { tab.click("Play ten new towers") }
+      :reload => tab.reload()
+      :forget => if not model.is_empty() {
+        forget(tab)
+        model.clear()
+      }
+    }
+
+    expect listed(tabs[rng.below(2)]).map(line => line.replace("Highest ", "")) == model
+  }
 }

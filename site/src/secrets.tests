@@ -13,9 +13,9 @@ with test_tabs
 data Parts { towers: List<Tower>, cables: List<Int>, at: Int }
 Parts is Json
 
-fn with_other_secrets(played: Game) -> Game {
+fn with_other_secrets(played: Game, from: Int? = none) -> Game {
   var towers = copy played.towers
-  for i in played.cables.size..towers.size {
+  for i in (from else played.cables.size)..towers.size {
     towers[i].period = 20 + (towers[i].period + 5) % 50
     towers[i].gusts = Game(8).towers[i].gusts
   }
@@ -51,10 +51,13 @@ fn markup(tab: BrowserTab, path: Str, names: [Text]) -> List<Text> {
   lines
 }
 
+fn attribute_names() -> List<Text> {
+  attributes.replace("\n", " ").split(' ').list().map(name => "{name}")
+}
+
 // The page's words and its markup.
 fn all_shown(tab: BrowserTab) -> List<Text> {
-  names = attributes.replace("\n", " ").split(' ').list().map(name => "{name}")
-  ["{tab.title()} {tab.screen()}"] + markup(tab, "body", names)
+  ["{tab.title()} {tab.screen()}"] + markup(tab, "body", attribute_names())
 }
 
 fn differences(a: BrowserTab, b: BrowserTab) -> List<Text> {
@@ -135,4 +138,29 @@ test "one tower's storm and result say nothing about the towers to come" {
   expect differences(tab, other) == []
   for shown in [tab, other] { shown.click("Skip to the result") }
   expect differences(tab, other) == []
+}
+
+test "the notebook says nothing about a tower that hasn't been left, even once it's locked" {
+  set_time_limit(480s)
+  var played = played_by(_ => 4.0, towers: 1), changed = copy played
+  if each(false, true) {
+    played.lock(1, 40)
+    changed.lock(1, 90)
+  }
+
+  // The last game differs in a tower that has been left, which the same comparison does see.
+  games = [played, with_other_secrets(changed, from: 1), with_other_secrets(changed, from: 0)]
+  var shown = List<List<Text>>()
+  for index, game in games {
+    tab = open_save(save_text(game), browser: "browser {index}")
+    tab.click("Notebook")
+
+    // Each of the data table's ids ends in a random UUID.
+    lines = markup(tab, "dialog", attribute_names())
+      .map(line => if line.contains(" id=table-") { line[..line.size - 36] } else { line[..] })
+    shown.push(tab.texts(css("dialog")) + lines.map(line => "{line}"))
+    tab.close()
+  }
+
+  expect shown[0] == shown[1] and shown[0] != shown[2]
 }
