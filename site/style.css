@@ -43,6 +43,9 @@ main { display: grid; grid-template-columns: minmax(0, 1fr) }
 
 .screen { display: grid; grid-template-columns: minmax(0, 1fr) 370px; gap: 16px; min-height: 500px }
 
+/* Toasts keep to the left, clear of the panel's buttons. */
+.toasts { --toasts-inset: auto auto 1rem 1rem }
+
 /* The panes that stand in the scenery */
 
 .pane {

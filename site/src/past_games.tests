@@ -217,10 +217,12 @@ test "a game that there was no room for isn't listed, and is forgotten with the 
   expect tab.is_visible("Your browser wouldn’t let the past games be forgotten.")
   tab.click("Notebook")
   expect tab.texts(css(".past-games tbody tr")) == [learners_line]
+  expect tab.has_text(css(".past-games"), "There was no room here")
 
   tab.set_storage_full(false)
   tab.click("Forget past games")
   tab.click("Yes, forget them")
+  expect not tab.has_text(css(".past-games"), "There was no room here")
   tab.reload()
   expect listed(tab) == [] and saved_game(tab) == played_with(best_cables)
 }
@@ -256,4 +258,13 @@ test "whatever two tabs do, both list the games that a plain list would have" {
 
     expect listed(tabs[rng.below(2)]).map(line => line.replace("Highest ", "")) == model
   }
+}
+
+test "a tab that's still on an earlier game's chart doesn't say that it was left out" {
+  tab = open_tab("/")
+  finish(tab, learner)
+  tab.store(:local, "tower-sway", save_text(played_with([], seed: 8)), is_heard: false)
+  tab.click("Notebook")
+  expect tab.texts(css(".past-games tbody tr")) == [learners_line]
+  expect not tab.has_text(css(".past-games"), "There was no room here")
 }

@@ -29,6 +29,12 @@ pub live current = @saved.value.game
 live kept = storage.slot(history_key, History())
 pub live past = @kept.value
 
+// Whether the browser refused the latest change to the past games.
+var was_refused = false
+
+pub live is_left_out =
+  (@was_refused or @saved.has_failed) and @current is some(played) and @past.is_missing(played)
+
 // This does nothing while a game is in play.
 pub fn start() { make(:start(Random.below(1_000_000_000))) }
 
@@ -55,25 +61,30 @@ task take_in_saved_game {
 }
 
 // Puts the saved game among the past ones, if it's finished and hasn't been put there yet.
-pub fn catch_up() { _ = change_past((edit _past) => {}) }
+pub fn catch_up() {
+  change_past((edit _past) => {})
+}
 
 pub fn forget(seen: [Game]) {
-  if not change_past((edit past) => past.forget(seen)) {
+  change_past((edit past) => past.forget(seen))
+  if @was_refused {
     toasts.show("Your browser wouldn’t let the past games be forgotten.", kind: :error)
   }
 }
 
-// Starts from what's in storage, since this tab may be out of date. Returns false if it's refused.
-fn change_past(change: fn(edit History)) -> Bool {
+// Starts from what's in storage, since this tab may be out of date.
+fn change_past(change: fn(edit History)) {
   @kept.read_again()
   game_text = Storage.get(:local, game_key) else ""
   var next = copy @past
   next.follow(json.try_decode<Saved>(game_text)?.game)
   change(edit next)
-  if next == @past { return true }
-  keep(next, spare: max(0, save_size - game_text.size))
-  @kept.read_again()
-  next == @past
+  if next != @past {
+    keep(next, spare: max(0, save_size - game_text.size))
+    @kept.read_again()
+  }
+
+  @was_refused = next != @past
 }
 
 // It's only saved if that leaves `spare` bytes, which a game from before the padding still needs.
@@ -91,7 +102,7 @@ fn keep(next: History, spare: Int) {
 }
 
 fn warn_if_left_out() {
-  if @current is some(played) and @past.is_missing(played) {
+  if @is_left_out {
     toasts.show(
       "Your browser has no room to keep this game in the notebook.",
       kind: :warning,

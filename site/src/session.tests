@@ -270,3 +270,18 @@ test "a game that didn't fit is kept once there's room, and the earlier ones are
   if each(false, true) { tab.reload() } else { tab.click("Play ten new towers") }
   expect saved_history(tab).games == [played_with(best_cables), played_with(learner)]
 }
+
+test "if the browser refuses every save, a finished game is said to be left out" {
+  tab = open_game(nearly_finished(learner))
+  tab.set_storage_full(true)
+  tab.click("Skip to the result")
+  tab.click("See your chart")
+  expect tab.is_visible(no_room) and tab.is_visible("You caught on at tower 6")
+
+  // The browser still has it on its tenth tower, so it can be finished again.
+  tab.set_storage_full(false)
+  tab.reload()
+  tab.click("Skip to the result")
+  tab.click("See your chart")
+  expect saved_history(tab).games == [played_with(learner)]
+}
