@@ -2,7 +2,7 @@
 
 Watch a skyscraper sway, and choose by eye the length of pendulum that would swing in time with it.
 
-For each of ten invented towers, you watch it rock and then pay out cable: drag the weight, or use the slider or its arrow keys. Once you lock the cable, the storm plays with and without your pendulum, while coffee sloshes on the top floor. You get up to 100 points, for the sway that you cut as a share of what the best cable cuts. At the end, a chart shows whether you've felt how slowly timing grows with length. The game is saved in your browser as you go.
+For each of ten invented towers, you watch it rock and then pay out cable: drag the weight, or use the slider or its arrow keys. Once you lock the cable, the storm plays with and without your pendulum, while coffee sloshes on the top floor. You get up to 100 points, for the sway that you cut as a share of what the best cable cuts. At the end, a chart shows whether you've felt how slowly timing grows with length. The game is saved in your browser as you go, and a notebook has your earlier towers and games.
 
 It's written in Stet, whose pages are experimental, and it has only been tried in Chromium. These commands need Node 22.15 or later, and the tests need Chromium.
 
@@ -21,7 +21,7 @@ Every screen has a Notebook button. The notebook closes by its button or Escape,
 - A game goes in when you press "See your chart", and one that's given up sooner isn't kept. A finished game that was saved before there was a notebook goes in when the page opens.
 - They're numbered from 1, and the numbers go on when the oldest drops out. They outlast a reload and "Start over", and all tabs share them.
 - "Forget past games" asks first, and numbering then begins again at 1. It forgets the games that you were asked about, so one that another tab finishes while the question is open stays, as game 1.
-- If the browser has no room for a finished game, the page says so, leaves it off the list and plays on. It tries again at a reload and whenever the notebook is opened, and for the last time when you leave that game's closing screen. Forgetting past games forgets that one too.
+- If the browser has no room for a finished game, the page says so, leaves it off the list and plays on. It tries again at a reload and whenever the notebook is opened, and for the last time when you leave that game's closing screen. Forgetting past games forgets that one too. If the browser refused to save the game itself as well, a reload goes back to before its end, and it's kept when it's finished again.
 
 ## Catching on
 
@@ -57,26 +57,36 @@ No claim can say what a view draws, so whatever is on the screen is only tested.
 
 **The pendulum never swings before the answer is locked, so it can't be tuned by trial.**
 - Proved: the weight hangs straight in every `Pose` that wasn't given an `Answer`, and a game's `stage` and `answers` give an `Answer` only for a cable that it has locked.
-- Checked by the compiler, for the whole page: a storm is only run by a `Replay`, which needs an `Answer`, and a cable is only locked by a move on the saved game. The functions for the best cable and for a cable's timing are only used by a `Replay`, the storm's screen and the last screen.
+- Checked by the compiler, for the whole page: a storm is only run by a `Replay`, which needs an `Answer`, and a cable is only locked by a move on the saved game. The functions for the best cable and for a cable's timing are only used by a `Replay`, the storm's screen and a closing screen. The best cable is also used by the notebook's table, chart and verdicts, which are given `Answer`s.
 - Those claims wouldn't notice a screen that wrote out the formula again, or read a made-up game from JSON. So tests play two games that differ only in their unanswered towers' periods and gusts. The page's words and its attributes have to be the same in both, apart from the lean of a tower that's being watched. The attributes are those on a list, and test/attributes.sh fails if the markup sets one that isn't. A tower's number of floors is a loose hint, on purpose.
 - Only tested: that both weights, in the shaft and in the peephole, are drawn as the pose says.
 
 **A game in play is never lost without asking, and a locked cable is never changed.**
 - Proved: no move changes a game's towers, or changes or takes back a locked cable, until that game is over or given up. A new game only starts if none is in play. A cable is only locked, and a game only given up, if the saved game is still the one that the move names.
-- Proved: the page only gives a game up after the player has said yes. The compiler checks that nothing else writes to storage but `session.make`, whose one line applies a move to the saved game.
+- Proved: the page only gives a game up after the player has said yes. The compiler checks that nothing writes to storage but `session.make`, which applies a move to the saved game in one line, and `session.keep`, which is proved not to write under the game's key.
 - Only tested: that line itself, that a move names the game that the player saw, and that a reload or a second tab doesn't reopen an answer, even if that tab is out of date.
 - Only tested: that a game takes all the room that it needs when it's first saved, so that its locks are still saved if storage fills up afterward.
 - This depends on the browser's storage. If it refuses a lock all the same, the page says so and plays on, and a reload before the next save reopens that tower. A browser that's killed can lose its last minute of saves too.
 
 **If the browser has room, each finished game is in the notebook exactly once, as it was played, until it drops out as the oldest or the player agrees to forget it.**
+- Proved, of the list in `history`: offering it a finished game adds that game unchanged, unless it's the one that was last offered, and drops only the oldest, and only if there were 20. Offering the same game again, or an unfinished one, adds and drops nothing. A game that was offered while in play is added when it's offered finished. Forgetting removes just the games that it names, and offering the saved game again doesn't bring one back.
+- Proved: the page only forgets after the player has said yes.
+- Only tested: that the page offers the game that's in storage, when it opens and before and after each move, and saves the result. So are reloads, second tabs, full storage, and that forgetting names the games that the player saw.
+- Only tested: that past games leave the room for a game's locks. Twenty of them take about 72,000 characters.
+- A browser has no lock on its storage. If two tabs make different changes to the past games within a few milliseconds, one can be lost. Past games that can't be read are set aside under `tower-sway-history.unread`, and the list starts afresh.
 
 **Using the notebook never changes the game in play, and tells nothing about a tower that hasn't been left.**
+- Checked by the compiler: nothing in the notebook makes a move.
+- Proved: `Game.left_behind` gives just the towers that have been left, with their cables.
+- Only tested: that the notebook draws nothing else of the game in play. It has to be the same for two games that differ in the later towers' periods and gusts, and in the cable that's locked for the tower in play. That a watch and a storm wait, and that a cable stays paid out, are only tested too.
 
 **Starting over brings new towers.**
 - Proved: each game's seed is drawn at random from at least a billion, and the game has that seed's towers.
 - Only tested: that different seeds give different towers. There are only 50 periods, so a new game will usually have a couple that the last game had.
 
 It's also proved that a storm's stated speed is two to five times the true one. That it plays at that speed, and that a tower is watched at its true speed, are only tested. So are the points, the coffee, the chart and its verdict.
+
+Of catching on, it's proved that "close" has the bounds above, that the tower named is the earliest of 3 to 7 that passes the code's test, and that none is named if every cable was close or the last two weren't. That the test is the rule above is only tested, against a separate model that shares the code for the figure. It's proved that past games are numbered in order, and that `first_highest` finds the earliest highest total. The totals and the list as it's drawn are only tested.
 
 These are only tested too:
 - When a watch or a storm runs out by itself, the buttons at the foot of the panel take no presses for 0.7 s.
@@ -96,11 +106,11 @@ It's all in site/src.
 
 | Part | Files |
 |-|-|
-| Rules, with no vars or views | `timing`, `wind`, `tower`, `game`, `moves`, `motion`, `replay`, `pose`, `intuition` |
+| Rules, with no vars or views | `timing`, `wind`, `tower`, `game`, `moves`, `motion`, `replay`, `pose`, `intuition`, `history` |
 | State | `session`, `stopwatch`, `grace` |
-| Screens | `app`, `welcome`, `tuning`, `storm`, `result`, `report`, with `heading`, `progress`, `aside`, `logbook` and `in_view` |
+| Screens | `app`, `welcome`, `tuning`, `storm`, `result`, `report`, `notebook`, with `past_games`, `heading`, `progress`, `aside`, `logbook` and `in_view` |
 | Drawings | `scenery`, `architecture`, `building`, `shaft`, `mug`, `sway_trace`, `chart` |
 
 Most tests are beside the file that they test. secrets.tests looks for what the page gives away, model.tests has the separate model, and every_storm.tests has the search of all the gusts' strengths.
 
-The page uses Stet's look, icons, dialog, tooltips and data table. It leaves out widgets/shortcuts, since its only keys are those of its own buttons and slider. Stet has no part for charts here, so those are plain SVG.
+The page uses Stet's look, icons, dialog, toasts, tooltips and data table. It leaves out widgets/shortcuts, since its only keys are those of its own buttons and slider, and widgets/tabs, since the notebook's two parts fit on one page. Stet has no part for charts here, so those are plain SVG.
