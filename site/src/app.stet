@@ -48,7 +48,15 @@ claim never uses Game.lock except [session.make]
 
 // The best cable, and any cable's timing, are only worked out by the screens that follow a lock,
 // and in scoring, judging, listing or plotting Answers.
-claim never uses timing.best_cable except [Storm, Report, Replay.outcome, Logbook, ChartSoFar, intuition.judge]
+claim never uses timing.best_cable except [
+  Storm,
+  Report,
+  Replay.outcome,
+  Logbook,
+  ChartSoFar,
+  intuition.judge,
+]
+
 claim never uses timing.meters_for except [Storm, Report, Replay.new, Replay.outcome]
 claim never uses timing.seconds_for except [Storm, Report]
 
@@ -117,7 +125,9 @@ view Playing(game: Game, is_paused: Bool) {
       on.leave={session.leave(game)}
     />
     :over => <Report answers={game.answers()}>
-      <footer><button class="step" on.click={session.start()}>"Play ten new towers"</button></footer>
+      <footer>
+        <button class="step" on.click={session.start()}>"Play ten new towers"</button>
+      </footer>
     </Report>
   }
 }

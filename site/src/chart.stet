@@ -80,7 +80,12 @@ view Plot(answers: [Answer], caught_on_at: Int?, id_prefix: Literal, label: Str,
     children()
     for i, answer in answers key i { <Miss answer={answer}/> }
     for i, answer in answers key i {
-      <Dot answer={answer} id_prefix={id_prefix} number={i + 1} is_early={caught_on_at is some(turn) and i + 1 < turn}/>
+      <Dot
+        answer={answer}
+        id_prefix={id_prefix}
+        number={i + 1}
+        is_early={caught_on_at is some(turn) and i + 1 < turn}
+      />
     }
   </svg>
 }

@@ -61,7 +61,9 @@ pub fn Game.answers(self) -> List<Answer> {
 // even once it's locked, so that its result isn't given away before its storm.
 pub fn Game.left_behind(self) -> List<Answer> {
   claim result.size == @at
-  claim every i in 0..@at { result[i].tower == @towers[i] and result[i].cable == @cables[i] }
+  claim every i in 0..@at {
+    result[i].tower == @towers[i] and result[i].cable == @cables[i]
+  }
 
   @answers()[..@at]
 }

@@ -88,8 +88,9 @@ pub fn History.forget(edit self, seen: [Game]) {
 pub fn first_highest(totals: [Int]) -> Int? {
   claim (result is none) == totals.is_empty()
   claim if result is some(at) {
-    0 <= at < totals.size
-      and every i, total in totals { if i < at { total < totals[at] } else { total <= totals[at] } }
+    0 <= at < totals.size and every i, total in totals {
+      if i < at { total < totals[at] } else { total <= totals[at] }
+    }
   }
 
   totals.find(try totals.max())

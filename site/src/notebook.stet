@@ -72,7 +72,9 @@ pub view Notebook(on.close) {
         <section class="past-games" tabindex="-1">
           <h3>"Past games"</h3>
           if session.is_left_out {
-            <p class="alert warning">"There was no room here for the game that you’ve just finished."</p>
+            <p class="alert warning">
+              "There was no room here for the game that you’ve just finished."
+            </p>
           }
           if @lines.is_empty() {
             <p class="blank">"No past games yet. Each game that you finish is kept here."</p>
