@@ -11,6 +11,20 @@ It's written in Stet, whose pages are experimental, and it has only been tried i
     stet prove          # proves the claims
     stet release        # writes the site to site/dist
 
+## Open question
+
+**Should a link refuse towers that this browser has already played?** It doesn't, since the ticket lets anyone who opens a link start on it. So a player who has finished or given up a link's game, the sender included, can play it again knowing its answers, and that counts as another game.
+
+## Challenging a friend
+
+"Challenge a friend" is on the closing screen, and on a past game that's open in the notebook. It copies a link and says so. If the browser won't copy, it shows the link, already selected. A game that was saved by a page from before there were links has no such button.
+
+The link is the page's address and at most 20 characters more, such as `#towers=123456789x49`. It stands for the ten towers and their gusts, and for nothing of how they were played.
+- Whoever opens it is told that a friend sent these towers. Nothing changes until they start, and from there it's an ordinary game. The link then leaves the address, so a reload goes on with that game.
+- If another game is in play, the page says so, and offers to go back to it. Starting on the friend's towers asks before it gives that game up.
+- If the game in play has the link's own towers, the page only offers to go on with it.
+- If a link was cut short, or has a wrong digit, a notice above the usual screen says that it doesn't work. That stays until it's dismissed or a new game starts. Anything else after a `#` is ignored.
+
 ## The notebook
 
 Every screen has a Notebook button. The notebook closes by its button or Escape, and a watch or a storm waits while it's open. If the weight was being dragged, opening it lets go of the weight where it is.
@@ -30,7 +44,7 @@ A cable is close if it's from three quarters to four thirds of the best cable, b
 - More than half of the cables before it aren't close.
 - The "you gave it" figure, from its cable and the later ones alone, shows at least 3.0×.
 
-The verdict then names that tower, and the figure and the chart's trend come from those cables alone. The earlier dots are hollow squares. Points don't depend on it.
+The verdict then names that tower, and the figure and the chart's trend come from those cables alone. If one of the later cables isn't close, the verdict's sentence names its tower as the exception. The earlier dots are hollow squares. Points don't depend on it.
 
 ## Limits
 
