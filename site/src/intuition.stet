@@ -138,14 +138,37 @@ fn caught_on_at(answers: [Answer]) -> Int? {
 }
 
 // What a finished game says about the player. If they caught on, its rule leaves out the cables
-// before that tower.
-pub data Finding { rule: Rule, caught_on_at: Int? }
+// before that tower, and `slipped_at` is the later tower whose cable isn't close, if there's one.
+pub data Finding { rule: Rule, caught_on_at: Int? = none, slipped_at: Int? = none }
 
 pub fn judge(answers: [Answer]) -> Finding {
   require answers.size == tower_count
+  claim if result.slipped_at is some(slip) {
+    result.caught_on_at is some(first) and first < slip <= tower_count
+  }
 
-  number = caught_on_at(answers) else return Finding { rule: fit(answers), caught_on_at: none }
-  Finding { rule: fit(answers[number - 1..]), caught_on_at: number }
+  // Nobody is told that they kept close where they didn't, or that they slipped where they didn't.
+  claim if result.caught_on_at is some(first) {
+    every i in first - 1..tower_count { is_close(answers[i]) == (result.slipped_at != i + 1) }
+  }
+
+  number = caught_on_at(answers) else return Finding { rule: fit(answers) }
+  proof a_lone_miss_is_the_first(answers[number..])
+  miss = answers[number..].find_where(answer => not is_close(answer))
+  Finding {
+    rule: fit(answers[number - 1..]),
+    caught_on_at: number,
+    slipped_at: miss.map(offset => number + 1 + offset),
+  }
+}
+
+proof fn a_lone_miss_is_the_first(answers: [Answer]) {
+  require answers.count(answer => not is_close(answer)) <= 1
+  claim every i in 0..answers.size {
+    is_close(answers[i]) or answers.find_where(answer => not is_close(answer)) == i
+  }
+
+  if answers.size > 0 { a_lone_miss_is_the_first(answers[1..]) }
 }
 
 pub fn Finding.title(self) -> Text {
@@ -155,7 +178,9 @@ pub fn Finding.title(self) -> Text {
 
 pub fn Finding.advice(self) -> Text {
   number = @caught_on_at else return @rule.verdict().advice
-  "Most of your early cables were well off, but from tower {number} on you kept close to the best. "
+  exception = if @slipped_at is some(slip) { ", except at tower {slip}" } else { "" }
+  "Most of your early cables were well off, "
+    + "but from tower {number} on you kept close to the best{exception}. "
     + "The trend and the figure below come from those cables alone."
 }
 

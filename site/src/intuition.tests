@@ -78,6 +78,23 @@ test told {
   best_cables                                => "You feel the square root, 4.0"
 }
 
+fn exception_in(cables: List<Int>) -> Text? {
+  advice = judge(played_with(cables).answers()).advice()
+  (_, rest) = advice.cut_text(", except at ")
+  (try rest).cut('.').0
+}
+
+test exception_in {
+  learner                                    => none
+  [19, 24, 10, 21, 16, 102, 40, 84, 62, 108] => "tower 7"
+  [19, 24, 10, 21, 16, 102, 19, 84, 62, 60]  => "tower 10"
+  [19, 24, 10, 21, 16, 102, 19, 62, 62, 108] => "tower 8"
+  [19, 24, 10, 21, 16, 102, 19, 63, 62, 108] => none
+  [19, 24, 30, 44, 90, 102, 19, 84, 62, 108] => "tower 5"
+  [19, 24, 10, 21, 16, 102, 19, 40, 30, 108] => none
+  [36, 55, 10, 44, 25, 102, 19, 40, 62, 108] => none
+}
+
 // The ticket's rule in its own words, with each cable as a share of the best.
 fn model_caught_on_at(answers: [Answer]) -> Int? {
   shares = answers.map(answer => F64(answer.cable) / F64(answer.tower.best_cable()))

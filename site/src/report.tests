@@ -65,6 +65,16 @@ test "a player who catches on is told where, and their earlier dots are set apar
   expect along.size == 1 and along[0].is_near(393.6, 4.4)
 }
 
+test "a single slip after catching on is named as the exception" {
+  (eighth, ending) = each((40, "best, except at tower 8."), (84, "best."))
+  tab = open_game(played_with([19, 24, 10, 21, 16, 102, 19, eighth, 62, 108]))
+  expect tab.texts(css("h2, .doubling .yours strong")) == ["You caught on at tower 6", "4.1×"]
+  expect tab.texts(css("hgroup + p")) == [
+    "Most of your early cables were well off, but from tower 6 on you kept close to the {ending} "
+      + "The trend and the figure below come from those cables alone.",
+  ]
+}
+
 test "a player who slips twice after catching on is judged by all ten cables" {
   tab = open_game(played_with([19, 24, 10, 21, 16, 102, 19, 40, 30, 108]))
   expect tab.texts(css("h2")) == ["No steady rule yet"]
