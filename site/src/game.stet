@@ -9,6 +9,8 @@ pub type Game {
   pub readonly cables: List<Cable>,
   // How many towers the player has left behind, which is also the index of the one in play.
   pub readonly at: Int,
+  // What the towers were drawn from. A page from before there were links didn't save it.
+  pub readonly seed: Int? = none,
 }
   claim @towers.size == tower_count
   // No tower is left behind without an answer, and none is answered ahead of its turn.
@@ -20,6 +22,7 @@ pub type Game {
       and @cables.size >= old @cables.size
       and every i in 0..old @cables.size { @cables[i] == old @cables[i] }
   }
+  claim every method { @seed == old @seed }
 
 pub Game is Json
 
@@ -30,10 +33,16 @@ pub type Answer { pub readonly tower: Tower, pub readonly cable: Cable }
 pub type Stage = open(Tower) | locked(Answer) | over
 
 pub fn Game.new(seed: Int) -> Game {
-  claim result.towers == tower.invent_skyline(seed)
+  claim result.towers == tower.invent_skyline(seed) and result.seed == seed
   claim result.at == 0 and result.cables.is_empty()
 
-  Game { towers: tower.invent_skyline(seed), cables: [], at: 0 }
+  Game { towers: tower.invent_skyline(seed), cables: [], at: 0, seed }
+}
+
+// The seed, if it gives these very towers. A save can outlive the code that drew them.
+pub fn Game.known_seed(self) -> Int? {
+  seed = try @seed
+  if tower.invent_skyline(seed) == @towers { seed } else { none }
 }
 
 pub fn Game.stage(self) -> Stage {

@@ -16,6 +16,7 @@ spec fn loses_nothing(before: Game?, after: Game?) -> Bool {
   if was.at == tower_count { return true }
   now = after else return false
   now.towers == was.towers
+    and now.seed == was.seed
     and now.at >= was.at
     and now.cables.size >= was.cables.size
     and every i in 0..was.cables.size { now.cables[i] == was.cables[i] }
