@@ -3,10 +3,12 @@ import icons { Icon }
 import widgets/dialog
 import widgets/toasts
 import widgets/tooltips
+import ./address
 import ./chart { ChartSoFar }
 import ./game { Game }
 import ./history { History }
 import ./intuition
+import ./invitation { Invitation }
 import ./logbook { Logbook }
 import ./motion
 import ./notebook { Notebook }
@@ -32,12 +34,19 @@ claim before session.forget(_) { dialog.confirm returned true }
 claim never uses History.forget except [session.forget]
 
 // Only the game's own screens make moves, so nothing in the notebook does.
-claim never uses session.make except [Welcome, Playing, ask_to_start_over]
+claim never uses session.make except [Welcome, Playing, ask_to_start_over, invitation.ask_to_accept]
 
 // Each game's towers are drawn by lot, since the player has seen the answers to the last game's.
 claim before session.make(move) {
   if move is :start(seed) {
     any Random.below(choices) returned drawn { drawn == seed and choices >= 1_000_000_000 }
+  }
+}
+
+// The one exception is a game on the towers of the link that's in the address.
+claim before session.make(move) {
+  if move is :accept(sent) {
+    any address.received() returned found { found == :towers(sent) }
   }
 }
 
@@ -82,7 +91,7 @@ view Page() {
       <button class="ghost open-notebook" on.click={@is_notebook_open = true}>
         <Icon name={icons.notebook_pen}/>"Notebook"
       </button>
-      if session.current is some(played) {
+      if address.received() is not :towers(_) and session.current is some(played) {
         <Progress game={played}/>
         <button
           class="ghost icon"
@@ -95,7 +104,9 @@ view Page() {
       }
     </header>
     <main>
-      if session.current is some(played) {
+      if address.received() is :towers(seed) {
+        <Invitation seed={seed}/>
+      } else if session.current is some(played) {
         <Playing game={played} is_paused={@is_notebook_open}/>
       } else {
         <Welcome/>

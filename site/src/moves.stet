@@ -6,6 +6,8 @@ import ./tower { invent_skyline, tower_count, weight_room }
 
 pub type Move =
   | start(seed: Int)
+  // The same, but on the towers that a friend sent.
+  | accept(seed: Int)
   | lock(seen: Game, cable: Cable)
   | leave(seen: Game)
   | abandon(seen: Game)
@@ -33,11 +35,11 @@ pub fn make(edit saved: Game?, move: Move) {
   claim if move is :abandon(seen) and old saved != seen { saved == old saved }
 
   // A new game has the seed's towers, and starts whenever no game is in play.
-  claim if move is :start(seed) {
+  claim if move is :start(seed) | :accept(seed) {
     if old saved is some(was) and was.at < tower_count {
       saved == was
     } else {
-      saved is some(now) and now.towers == invent_skyline(seed) and now.cables.is_empty()
+      saved is some(now) and now.towers == invent_skyline(seed) and now.seed == seed and now.cables.is_empty()
     }
   }
 
@@ -61,7 +63,7 @@ pub fn make(edit saved: Game?, move: Move) {
   }
 
   match move {
-    :start(seed) => if saved is none or saved?.stage() == :over { saved = Game(seed) }
+    :start(seed) | :accept(seed) => if saved is none or saved?.stage() == :over { saved = Game(seed) }
     :lock(seen, cable) => if edit saved is some(played) and played == seen {
       played.lock(seen.at, cable)
     }

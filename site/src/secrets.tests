@@ -2,7 +2,7 @@
 // differ only in what's secret: the period and the gusts of each tower that has no answer yet.
 // Those decide the best cable and the result, so a page that's the same for both has told neither.
 import json { Json }
-import test_tabs { BrowserTab, css, wait }
+import test_tabs { BrowserTab, css, open_tab, wait }
 import ./game { Game }
 import ./helpers { open_save, played_by, save_text }
 import ./tower { Tower }
@@ -163,4 +163,19 @@ test "the notebook says nothing about a tower that hasn't been left, even once i
   }
 
   expect shown[0] == shown[1] and shown[0] != shown[2]
+}
+
+test "a friend's invitation says nothing about its towers" {
+  set_time_limit(480s)
+  var shown = List<List<Text>>()
+  for sent in ["/#towers=7x17", "/#towers=8x18"] {
+    tab = open_tab(sent)
+    expect tab.is_visible("A friend sent you these towers.")
+
+    // A screen's text begins with its address.
+    shown.push(all_shown(tab).map(line => line.replace("at {sent}\n", "")))
+    tab.close()
+  }
+
+  expect shown[0] == shown[1]
 }

@@ -35,8 +35,9 @@ var was_refused = false
 pub live is_left_out =
   (@was_refused or @saved.has_failed) and @current is some(played) and @past.is_missing(played)
 
-// This does nothing while a game is in play.
+// These two do nothing while a game is in play.
 pub fn start() { make(:start(Random.below(1_000_000_000))) }
+pub fn accept(seed: Int) { make(:accept(seed)) }
 
 pub fn lock(seen: Game, cable: Cable) { make(:lock(seen, cable)) }
 

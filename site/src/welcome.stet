@@ -17,6 +17,14 @@ fn example(design: Design, floors: Int, period: Int) -> Tower {
 }
 
 pub view Welcome() {
+  <Introduction title="Every tower sways to its own beat.">
+    <button class="step" autofocus on.click={session.start()}>"Start"</button>
+    <small>"Ten towers, about six minutes"</small>
+  </Introduction>
+}
+
+// Its children are its buttons.
+pub view Introduction(title: Str, children: view()) {
   live clock = stopwatch()
 
   <div class="screen welcome">
@@ -32,7 +40,7 @@ pub view Welcome() {
       }
     </Scenery>
     <section class="panel">
-      <h2>"Every tower sways to its own beat."</h2>
+      <h2>{title}</h2>
       <p>
         "Hang a heavy pendulum inside that swings to the same beat, and it soaks up the storm. "
         "Can you judge its length by eye?"
@@ -44,10 +52,7 @@ pub view Welcome() {
           <strong>"Ride out the storm,"</strong>" and try to save the coffee on the top floor."
         </li>
       </ol>
-      <footer>
-        <button class="step" autofocus on.click={session.start()}>"Start"</button>
-        <small>"Ten towers, about six minutes"</small>
-      </footer>
+      <footer>children()</footer>
     </section>
   </div>
 }

@@ -1,0 +1,48 @@
+// What someone sees when they open a friend's link.
+import widgets/dialog
+import ./address
+import ./session
+import ./tower { invent_skyline }
+import ./welcome { Introduction }
+
+live in_play = if session.current?.stage() == :over { none } else { session.current }
+
+fn is_playing(seed: Int) -> Bool { @in_play?.towers == invent_skyline(seed) }
+
+pub action ask_to_accept() {
+  skip if running
+
+  :towers(seed) = address.received() else return
+  if @in_play is some(seen) {
+    is_sure = await dialog.confirm(
+      "Give up your game?",
+      detail: "You’ll lose the towers that you’ve played, and start on your friend’s.",
+      accept: "Yes, give it up",
+      decline: "Keep my game",
+      is_destructive: true,
+    )
+    if not is_sure { return }
+    session.abandon(seen)
+  }
+
+  session.accept(seed)
+
+  // If another tab's game was in the way, the invitation stays, and now tells of that one.
+  if is_playing(seed) { address.drop_link() }
+}
+
+pub view Invitation(seed: Int) {
+  <Introduction title="A friend sent you these towers.">
+    if is_playing(seed) {
+      <button class="step" autofocus on.click={address.drop_link()}>"Keep playing"</button>
+      <small>"You’ve already started on them."</small>
+    } else if @in_play is some(played) {
+      <button class="step" autofocus on.click={ask_to_accept()}>"Start"</button>
+      <button on.click={address.drop_link()}>"Back to my game"</button>
+      <small>"You’re on tower {played.at + 1} of another game."</small>
+    } else {
+      <button class="step" autofocus on.click={ask_to_accept()}>"Start"</button>
+      <small>"The same ten towers, in the same storms"</small>
+    }
+  </Introduction>
+}

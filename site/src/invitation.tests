@@ -1,0 +1,106 @@
+import test_tabs { BrowserTab, css, open_tab }
+import ./game { Game }
+import ./helpers {
+  finish, known_game, learner, open_game, played_with, save_text, saved_game, saved_history,
+}
+
+with test_tabs
+
+// The known game's link.
+const sent = "/#towers=7x17"
+const greeting = "A friend sent you these towers."
+
+fn own_game() -> Game { played_with(learner[..3], seed: 8) }
+
+fn open_link_over(played: Game) -> BrowserTab {
+  open_game(played).close()
+  open_tab(sent)
+}
+
+test "a friend's link starts an ordinary game on its towers, which a reload goes on with" {
+  tab = open_tab("/?from=chat#towers=7x17")
+  tab.reload()
+  expect tab.is_visible(greeting) and tab.stored_keys(:local) == []
+  tab.press("enter")
+  expect saved_game(tab) == known_game() and tab.address() == "/?from=chat"
+  for label in ["I’ve got it", "Longer", "Lock the cable"] { tab.click(label) }
+  tab.reload()
+  expect tab.is_visible("Skip to the result") and not tab.is_visible(greeting)
+}
+
+test "after a friend's game, starting again brings new towers" {
+  tab = open_tab(sent)
+  tab.click("Start")
+  if each(false, true) {
+    finish(tab, learner)
+    tab.click("Play ten new towers")
+  } else {
+    for label in ["Start over", "Yes, start over", "Start"] { tab.click(label) }
+  }
+
+  expect tab.is_visible("Tower 1 of 10") and saved_game(tab).towers != known_game().towers
+}
+
+test "a link only takes the place of a game in play after a yes" {
+  tab = open_link_over(own_game())
+  expect tab.is_visible(greeting) and tab.is_visible("You’re on tower 4 of another game.")
+  tab.click("Start")
+  tab.click("Keep my game")
+  expect saved_game(tab) == own_game()
+  tab.click("Start")
+  tab.click("Yes, give it up")
+  expect tab.is_visible("Tower 1 of 10") and tab.texts(css(".score")) == ["0 points"]
+  expect saved_game(tab) == known_game() and saved_history(tab).games == []
+}
+
+test "a player can go back to their own game from a link that's pasted over it" {
+  tab = open_game(own_game())
+  tab.visit(sent)
+  tab.click("Back to my game")
+  tab.reload()
+  expect tab.is_visible("Tower 4 of 10") and saved_game(tab) == own_game()
+}
+
+test "opening a link again in mid-game reopens no tower" {
+  var played = played_with(learner[..3])
+  played.lock(3, 21)
+  tab = open_link_over(played)
+  expect tab.texts(css("main button")) == ["Keep playing"]
+  tab.click("Keep playing")
+  expect tab.has_text(css(".panel"), "locked at 2.1 m") and saved_game(tab) == played
+}
+
+test "a link follows a finished game without asking, and both are kept, even if they're alike" {
+  earlier = played_with(learner, seed: each(7, 8))
+  tab = open_link_over(earlier)
+  tab.click("Start")
+  expect saved_game(tab) == known_game()
+  finish(tab, learner)
+  expect saved_history(tab).games == [earlier, played_with(learner)]
+}
+
+test "a link doesn't take the place of a game that the player wasn't asked about" {
+  (is_asked, is_heard) = each((false, false), (true, false), (true, true))
+  tab = if is_asked { open_link_over(Game(9)) } else { open_tab(sent) }
+  if is_asked { tab.click("Start") }
+  tab.store(:local, "tower-sway", save_text(own_game()), is_heard: is_heard)
+  tab.click(if is_asked { "Yes, give it up" } else { "Start" })
+  expect saved_game(tab) == own_game() and tab.is_visible("You’re on tower 4 of another game.")
+}
+
+test "two tabs that open one link share one game" {
+  (tab, other) = (open_link_over(own_game()), open_tab(sent))
+  for shown in [tab, other] { shown.click("Start") }
+  for label in ["Yes, give it up", "I’ve got it", "Longer", "Lock the cable"] { tab.click(label) }
+  other.click("Yes, give it up")
+  expect other.is_visible("Skip to the result") and saved_game(other).cables.size == 1
+}
+
+test "a friend's towers can be played when nothing can be saved" {
+  is_in_play = each(false, true)
+  tab = if is_in_play { open_link_over(own_game()) } else { open_tab(sent) }
+  tab.set_storage_full(true)
+  tab.click("Start")
+  if is_in_play { tab.click("Yes, give it up") }
+  expect tab.is_visible("Tower 1 of 10") and tab.is_visible("The Needle")
+}
