@@ -1,4 +1,5 @@
 // The page's address, and the friend's link that it may hold.
+import browser
 import router
 import ./link
 
@@ -11,3 +12,6 @@ pub fn drop_link() {
   if received() == :absent { return }
   router.replace(Href.on_this_site(router.url.cut('#').0) else panic("the page is on its own site"))
 }
+
+// This leaves out any query, so that everyone who passes a game on gets the same link.
+pub fn ending_in(tail: Str) -> Text { "{window.origin}{router.url.cut('#').0.cut('?').0}{tail}" }

@@ -4,6 +4,7 @@ import widgets/dialog
 import widgets/toasts
 import widgets/tooltips
 import ./address
+import ./challenge { BrowserCopier, Challenge, Copier }
 import ./chart { ChartSoFar }
 import ./game { Game }
 import ./history { History }
@@ -20,6 +21,8 @@ import ./storm { Storm }
 import ./timing
 import ./tuning { Tuning }
 import ./welcome { Welcome }
+
+with Copier = BrowserCopier {}
 
 // A game in play is thrown away only if the player has agreed to it. The only way to save one is
 // `session.make`, whose moves never land on a game that the player didn't see.
@@ -136,6 +139,7 @@ view Playing(game: Game, is_paused: Bool) {
       on.leave={session.leave(game)}
     />
     :over => <Report answers={game.answers()}>
+      <Challenge key={game} game={game}/>
       <footer>
         <button class="step" on.click={session.start()}>"Play ten new towers"</button>
       </footer>

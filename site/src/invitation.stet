@@ -38,7 +38,7 @@ pub view Invitation(seed: Int) {
       <small>"You’ve already started on them."</small>
     } else if @in_play is some(played) {
       <button class="step" autofocus on.click={ask_to_accept()}>"Start"</button>
-      <button on.click={address.drop_link()}>"Back to my game"</button>
+      <button class="back" on.click={address.drop_link()}>"Back to my game"</button>
       <small>"You’re on tower {played.at + 1} of another game."</small>
     } else {
       <button class="step" autofocus on.click={ask_to_accept()}>"Start"</button>

@@ -1,6 +1,7 @@
 // The notebook, which opens over any screen.
 import icons { Icon }
 import widgets/dialog
+import ./challenge { Challenge }
 import ./chart { ChartSoFar }
 import ./game { Answer }
 import ./history { PastGame }
@@ -59,7 +60,9 @@ pub view Notebook(on.close) {
     </header>
     <div class="pages">
       if @shown is some(kept) {
-        <Report answers={kept.game.answers()} id_prefix="past-"></Report>
+        <Report answers={kept.game.answers()} id_prefix="past-">
+          <Challenge game={kept.game}/>
+        </Report>
       } else {
         <section class="this-game">
           <h3>"This game"</h3>
