@@ -40,6 +40,8 @@ h1, h2, h3, p, figure, dl, dd { margin: 0 }
 .app > header { display: flex; align-items: center; gap: 8px 20px; min-height: 60px }
 h1 { margin-right: auto; font-size: 22px; white-space: nowrap }
 main { display: grid; grid-template-columns: minmax(0, 1fr) }
+main:has(> .broken-link) { display: flex; flex-direction: column }
+.broken-link + .screen { flex: 1 }
 
 .screen { display: grid; grid-template-columns: minmax(0, 1fr) 370px; gap: 16px; min-height: 500px }
 

@@ -3,13 +3,24 @@ import browser
 import router
 import ./link
 
+// The router doesn't see the "#" of a link that has lost everything after it.
+var ends_in_hash = false
+
+task follow_hash {
+  loop {
+    @ends_in_hash = window.location.href.ends_with("#")
+    await Window.wait_for(["hashchange"])
+  }
+}
+
 pub fn received() -> link.Link {
-  if router.url.has('#') { link.parse("#{router.fragment()}") } else { :absent }
+  if router.url.has('#') or @ends_in_hash { link.parse("#{router.fragment()}") } else { :absent }
 }
 
 // A link that stayed in the address would come up again at each reload.
 pub fn drop_link() {
   if received() == :absent { return }
+  @ends_in_hash = false
   router.replace(Href.on_this_site(router.url.cut('#').0) else panic("the page is on its own site"))
 }
 

@@ -4,6 +4,7 @@ import widgets/dialog
 import widgets/toasts
 import widgets/tooltips
 import ./address
+import ./broken_link { BrokenLink }
 import ./challenge { BrowserCopier, Challenge, Copier }
 import ./chart { ChartSoFar }
 import ./game { Game }
@@ -107,6 +108,7 @@ view Page() {
       }
     </header>
     <main>
+      if address.received() == :broken { <BrokenLink/> }
       if address.received() is :towers(seed) {
         <Invitation seed={seed}/>
       } else if session.current is some(played) {

@@ -3,6 +3,7 @@
 import json { Json }
 import storage
 import widgets/toasts
+import ./address
 import ./game { Game }
 import ./history { History }
 import ./moves { Move }
@@ -35,8 +36,12 @@ var was_refused = false
 pub live is_left_out =
   (@was_refused or @saved.has_failed) and @current is some(played) and @past.is_missing(played)
 
-// These two do nothing while a game is in play.
-pub fn start() { make(:start(Random.below(1_000_000_000))) }
+// These two start nothing while a game is in play.
+pub fn start() {
+  address.drop_link()
+  make(:start(Random.below(1_000_000_000)))
+}
+
 pub fn accept(seed: Int) { make(:accept(seed)) }
 
 pub fn lock(seen: Game, cable: Cable) { make(:lock(seen, cable)) }
