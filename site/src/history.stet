@@ -76,12 +76,28 @@ pub fn History.follow(edit self, saved: Game?) {
 }
 
 // Forgets the games that the player was asked about. Another tab may have finished one since, and
-// that one stays.
+// that one stays, even if it was played from a link and is just like one of them.
 pub fn History.forget(edit self, seen: [Game]) {
-  claim @games == (old @games).filter(kept => not seen.has(kept)) and @dropped == 0
+  claim apart_from(@games, seen) == apart_from(old @games, seen) and @dropped == 0
+  claim every played: Game {
+    @games.count_of(played) == max(0, (old @games).count_of(played) - seen.count_of(played))
+  }
 
-  @games.retain(kept => not seen.has(kept))
+  for done, named in seen {
+    invariant apart_from(@games, seen) == apart_from(old @games, seen)
+    invariant every played: Game {
+      @games.count_of(played)
+        == max(0, (old @games).count_of(played) - seen[..done].count_of(played))
+    }
+
+    if @games.find(named) is some(at) { @games.remove(at) }
+  }
+
   @dropped = 0
+}
+
+spec fn apart_from(games: [Game], seen: [Game]) -> [Game] {
+  games.filter(kept => not seen.has(kept))
 }
 
 // The position of the highest total, or the earliest of them on a tie.
@@ -120,6 +136,9 @@ pub proof fn no_finished_game_is_missed(history: History, in_play: Game, finishe
 
 // A forgotten game doesn't come back, though it may still be the saved game.
 pub proof fn forgetting_lasts(history: History, saved: Game?, seen: [Game]) {
-  spec after = followed(forgotten(followed(history, saved), seen), saved)
-  claim every kept in after.games { not seen.has(kept) }
+  spec before = followed(history, saved)
+  spec after = followed(forgotten(before, seen), saved)
+  claim every kept in after.games {
+    after.games.count_of(kept) == before.games.count_of(kept) - seen.count_of(kept)
+  }
 }

@@ -19,7 +19,7 @@ action ask_to_forget() {
 
   // A finished game that there was no room for is forgotten along with the rest.
   var seen = copy session.past.games
-  if session.current is some(played) and played.stage() == :over { seen.push(played) }
+  if session.current is some(played) and session.past.is_missing(played) { seen.push(played) }
   is_sure = await dialog.confirm(
     "Forget past games?",
     detail: "They can’t be brought back. Your current game stays as it is.",

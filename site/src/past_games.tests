@@ -268,3 +268,15 @@ test "a tab that's still on an earlier game's chart doesn't say that it was left
   expect tab.texts(css(".past-games tbody tr")) == [learners_line]
   expect not tab.has_text(css(".past-games"), "There was no room here")
 }
+
+test "a yes to forgetting doesn't take a game finished meanwhile that's just like a past one" {
+  tab = open_tab("/")
+  finish(tab, best_cables)
+  other = open_tab("/#towers=7x17")
+  tab.click("Notebook")
+  tab.click("Forget past games")
+  other.click("Start")
+  finish(other, best_cables)
+  tab.click("Yes, forget them")
+  expect listed(other) == ["Game 1 Highest 1000 You feel the square root"]
+}
