@@ -2,7 +2,7 @@
 
 Watch a skyscraper sway, and choose by eye the length of pendulum that would swing in time with it.
 
-For each of ten invented towers, you watch it rock and then pay out cable: drag the weight, or use the slider or its arrow keys. Once you lock the cable, the storm plays with and without your pendulum, while coffee sloshes on the top floor. You get up to 100 points, for the sway that you cut as a share of what the best cable cuts. At the end, a chart shows whether you've felt how slowly timing grows with length. The game is saved in your browser as you go, and a notebook has your earlier towers and games.
+For each of ten invented towers, you watch it rock and then pay out cable: drag the weight, or use the slider or its arrow keys. Once you lock the cable, the storm plays with and without your pendulum, while coffee sloshes on the top floor. You get up to 100 points, for the sway that you cut as a share of what the best cable cuts. At the end, a chart shows whether you've felt how slowly timing grows with length. The game is saved in your browser as you go, and a notebook has your earlier towers and games. A link sends a friend the same ten towers.
 
 It's written in Stet, whose pages are experimental, and it has only been tried in Chromium. These commands need Node 22.15 or later, and the tests need Chromium.
 
@@ -51,7 +51,7 @@ The verdict then names that tower, and the figure and the chart's trend come fro
 - **A lock may not outlast a browser that's killed.** Killing it just after a result reopens that tower, with its answer already seen. It can lose the notebook's last minute too.
 - **Play goes on if the browser refuses to save a lock.** The page says so, and a reload reopens that tower.
 - **"Best" means the cable that swings in time.** In some storms a cable beside it cuts a little more of the sway, by under 0.4 of a percentage point, and the page still calls that one too short or too long.
-- **The answers are only kept off the page.** Each tower's period is in the saved game, where the browser's developer tools can read it.
+- **The answers are only kept off the page.** Each tower's period is in the saved game, where the browser's developer tools can read it. A link's towers can be worked out from its number too.
 
 ## The rules that it keeps
 
@@ -83,7 +83,7 @@ No claim can say what a view draws, so whatever is on the screen is only tested.
 - This depends on the browser's storage. If it refuses a lock all the same, the page says so and plays on, and a reload before the next save reopens that tower. A browser that's killed can lose its last minute of saves too.
 
 **If the browser has room, each finished game is in the notebook exactly once, as it was played, until it drops out as the oldest or the player agrees to forget it.**
-- Proved, of the list in `history`: offering it a finished game adds that game unchanged, unless it's the one that was last offered, and drops only the oldest, and only if there were 20. Offering the same game again, or an unfinished one, adds and drops nothing. A game that was offered while in play is added when it's offered finished. Forgetting removes just the games that it names, and offering the saved game again doesn't bring one back.
+- Proved, of the list in `history`: offering it a finished game adds that game unchanged, unless it's the one that was last offered, and drops only the oldest, and only if there were 20. Offering the same game again, or an unfinished one, adds and drops nothing. A game that was offered while in play is added when it's offered finished. Forgetting removes just the games that it names, one for each naming if some are alike, and offering the saved game again doesn't bring one back.
 - Proved: the page only forgets after the player has said yes.
 - Only tested: that the page offers the game that's in storage, when it opens and before and after each move, and saves the result. So are reloads, second tabs, full storage, and that forgetting names the games that the player saw.
 - Only tested: that past games leave the room for a game's locks. Twenty of them take about 72,000 characters.
@@ -94,13 +94,20 @@ No claim can say what a view draws, so whatever is on the screen is only tested.
 - Proved: `Game.left_behind` gives just the towers that have been left, with their cables.
 - Only tested: that the notebook draws nothing else of the game in play. It has to be the same for two games that differ in the later towers' periods and gusts, and in the cable that's locked for the tower in play. That a watch and a storm wait, and that a cable stays paid out, are only tested too.
 
+**Everyone who plays from one link gets the sender's towers and storms, and a link carries nothing of how the sender played.**
+- Proved: a new game records its seed, which no move changes while it's in play. A game that has its seed and that seed's towers has a link, which depends on the seed alone.
+- Proved: a game's link is at most 200 characters beyond the page's address, and reads back as a seed that gives that game's very towers and gusts. If that part is cut short, and any of it is left, it reads as broken.
+- Proved: the page only starts a friend's game with the seed that it read from its address, and that game has the seed's towers. The rules above about a game in play cover that move too.
+- Only tested: the code between a link and the address bar or the clipboard, that each button is given the right game, that one wrong digit breaks a link, and that the same cables earn the same points in another browser. Only Chromium's arithmetic has been tried.
+- A link only lasts as long as towers are drawn in the same way. A test in link.tests fails if one known seed's towers change.
+
 **Starting over brings new towers.**
-- Proved: each game's seed is drawn at random from at least a billion, and the game has that seed's towers.
+- Proved: unless a game is started from a link, its seed is drawn at random from at least a billion, and the game has that seed's towers.
 - Only tested: that different seeds give different towers. There are only 50 periods, so a new game will usually have a couple that the last game had.
 
 It's also proved that a storm's stated speed is two to five times the true one. That it plays at that speed, and that a tower is watched at its true speed, are only tested. So are the points, the coffee, the chart and its verdict.
 
-Of catching on, it's proved that "close" has the bounds above, that the tower named is the earliest of 3 to 7 that passes the code's test, and that none is named if every cable was close or the last two weren't. That the test is the rule above is only tested, against a separate model that shares the code for the figure. It's proved that past games are numbered in order, and that `first_highest` finds the earliest highest total. The totals and the list as it's drawn are only tested.
+Of catching on, it's proved that "close" has the bounds above, that the tower named is the earliest of 3 to 7 that passes the code's test, and that none is named if every cable was close or the last two weren't. It's also proved that, from that tower on, the one that's found as the exception isn't close, and all the others are. The sentence that names it is only tested. That the code's test is the rule above is only tested, against a separate model that shares the code for the figure. It's proved that past games are numbered in order, and that `first_highest` finds the earliest highest total. The totals and the list as it's drawn are only tested.
 
 These are only tested too:
 - When a watch or a storm runs out by itself, the buttons at the foot of the panel take no presses for 0.7 s.
@@ -120,11 +127,11 @@ It's all in site/src.
 
 | Part | Files |
 |-|-|
-| Rules, with no vars or views | `timing`, `wind`, `tower`, `game`, `moves`, `motion`, `replay`, `pose`, `intuition`, `history` |
-| State | `session`, `stopwatch`, `grace` |
-| Screens | `app`, `welcome`, `tuning`, `storm`, `result`, `report`, `notebook`, with `past_games`, `heading`, `progress`, `aside`, `logbook` and `in_view` |
+| Rules, with no vars or views | `timing`, `wind`, `tower`, `game`, `moves`, `motion`, `replay`, `pose`, `intuition`, `history`, `link` |
+| State | `session`, `address`, `stopwatch`, `grace` |
+| Screens | `app`, `welcome`, `invitation`, `tuning`, `storm`, `result`, `report`, `notebook`, with `past_games`, `challenge`, `broken_link`, `heading`, `progress`, `aside`, `logbook` and `in_view` |
 | Drawings | `scenery`, `architecture`, `building`, `shaft`, `mug`, `sway_trace`, `chart` |
 
 Most tests are beside the file that they test. secrets.tests looks for what the page gives away, model.tests has the separate model, and every_storm.tests has the search of all the gusts' strengths.
 
-The page uses Stet's look, icons, dialog, toasts, tooltips and data table. It leaves out widgets/shortcuts, since its only keys are those of its own buttons and slider, and widgets/tabs, since the notebook's two parts fit on one page. Stet has no part for charts here, so those are plain SVG.
+The page uses Stet's look, icons, dialog, toasts, tooltips and data table. It leaves out widgets/shortcuts, since its only keys are those of its own buttons and slider, and widgets/tabs, since the notebook's two parts fit on one page. What it says about a link isn't a toast: on a phone that would cover the next button, and "copied" mustn't linger over another game or a later refusal. It leaves out extra/code_view, since a link that couldn't be copied only needs a field, and not a second copy button. Stet has no part for charts here, so those are plain SVG.
