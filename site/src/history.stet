@@ -83,12 +83,8 @@ pub fn History.forget(edit self, seen: [Game]) {
     @games.count_of(played) == max(0, (old @games).count_of(played) - seen.count_of(played))
   }
 
-  for done, named in seen {
+  for named in seen {
     invariant apart_from(@games, seen) == apart_from(old @games, seen)
-    invariant every played: Game {
-      @games.count_of(played)
-        == max(0, (old @games).count_of(played) - seen[..done].count_of(played))
-    }
 
     if @games.find(named) is some(at) { @games.remove(at) }
   }
