@@ -21,7 +21,10 @@ pub fn received() -> link.Link {
 pub fn drop_link() {
   if received() == :absent { return }
   @ends_in_hash = false
-  router.replace(Href.on_this_site(router.url.cut('#').0) else panic("the page is on its own site"))
+
+  // Without its origin, a path that begins with two slashes would name another site.
+  page = "{window.origin}{router.url.cut('#').0}".replace(`\`, "%5C")
+  router.replace(safe_href(page) else panic("the page has a web address"))
 }
 
 // This leaves out any query, so that everyone who passes a game on gets the same link.

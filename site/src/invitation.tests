@@ -104,3 +104,9 @@ test "a friend's towers can be played when nothing can be saved" {
   if is_in_play { tab.click("Yes, give it up") }
   expect tab.is_visible("Tower 1 of 10") and tab.is_visible("The Needle")
 }
+
+test "a link from an address with a stray slash or backslash still starts" {
+  tab = open_tab(each("/.//#towers=7x17", `/?from=a\b#towers=7x17`))
+  tab.click("Start")
+  expect tab.is_visible("Tower 1 of 10") and saved_game(tab) == known_game()
+}

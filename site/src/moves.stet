@@ -39,7 +39,10 @@ pub fn make(edit saved: Game?, move: Move) {
     if old saved is some(was) and was.at < tower_count {
       saved == was
     } else {
-      saved is some(now) and now.towers == invent_skyline(seed) and now.seed == seed and now.cables.is_empty()
+      saved is some(now)
+        and now.towers == invent_skyline(seed)
+        and now.seed == seed
+        and now.cables.is_empty()
     }
   }
 
@@ -63,7 +66,9 @@ pub fn make(edit saved: Game?, move: Move) {
   }
 
   match move {
-    :start(seed) | :accept(seed) => if saved is none or saved?.stage() == :over { saved = Game(seed) }
+    :start(seed) | :accept(seed) => if saved is none or saved?.stage() == :over {
+      saved = Game(seed)
+    }
     :lock(seen, cable) => if edit saved is some(played) and played == seen {
       played.lock(seen.at, cable)
     }
