@@ -55,64 +55,69 @@ The verdict then names that tower, and the figure and the chart's trend come fro
 
 ## The rules that it keeps
 
-No claim can say what a view draws, so whatever is on the screen is only tested. The claims about the whole page rest on Stet's experimental model of pages.
+"Proved" means for every input, and "only tested" means for the cases that were tried. Three gaps apply to all of these rules:
+- **What's on the screen is only tested,** since no proof says what a page draws. Proofs about the whole page rest on Stet's experimental model of pages.
+- **Saving and loading are only tested,** and so are reloads, second tabs and full storage. The limits above say when a browser can lose a save.
+- **A link can bring back towers that this browser has already played.** A player can then try one tower again and again, and a past game in the notebook can show the answers to the game in play. See the open question above.
 
 **The best cable is worked out for each tower, and always fits inside its shaft.**
-- Proved: it's the schoolbook length, g·T²/4π², to the nearest 10 cm, and a slower tower always gets a longer one. It leaves room for the weight above the floor, and the winch can go both shorter and longer. Every locked cable leaves that room too.
-- Only tested: that the weight as it's drawn fits in that room, and that this cable calms the storm as well as any, or very nearly. In every storm that the game can draw:
+- Proved: it's the schoolbook length, g·T²/4π², to the nearest 10 cm, and a slower tower always gets a longer one. The winch can go both shorter and longer. The best cable and every locked cable leave a meter above the floor for the weight.
+- Only tested: that it calms the storm as well as any cable, or very nearly. In every storm that the game can draw:
   - the best cable cuts 66.5% to 73% of the sway, and spills no coffee;
   - no other cable cuts 0.4 of a percentage point more. The worst case known is 0.388, for 1.5 m in place of 1.6 m in a tower that takes 2.5 s;
   - no weight swings into a wall.
-- Those three cover all 50 periods and all of the gusts' strengths, by adding up what each gust does alone. It's proved that the game's storms differ only in those strengths. That the gusts' effects add up is only tested.
+- The tests cover every storm by adding up what each gust does alone, for all 50 periods. It's proved that storms differ only in their gusts' strengths. That the gusts' effects add up is only tested.
 
 **Both replays get the identical list of gusts.**
-- Proved: at every tick, both runs record the push that the tower's one list of gusts gives, and the two poses made for a tick are those runs' frames at that tick.
-- Only tested: the shape of a gust, and that the towers move as that push says they should, one bare and one on the locked cable. The tests compare them with the equations solved on paper, and at every tick with a separate model in meters and seconds.
+- Proved: at every moment of a storm, both replays record the same push, from the tower's one list of gusts.
+- Only tested: the shape of a gust, and that the towers move as that push says they should, one bare and one on the locked cable. The tests compare them with the equations solved on paper, and with a separate model.
 
 **The pendulum never swings before the answer is locked, so it can't be tuned by trial.**
-- Proved: the weight hangs straight in every `Pose` that wasn't given an `Answer`, and a game's `stage` and `answers` give an `Answer` only for a cable that it has locked.
-- Checked by the compiler, for the whole page: a storm is only run by a `Replay`, which needs an `Answer`, and a cable is only locked by a move on the saved game. The functions for the best cable and for a cable's timing are only used by a `Replay`, the storm's screen and a closing screen. The best cable is also used by the notebook's table, chart and verdicts, which are given `Answer`s.
-- Those claims wouldn't notice a screen that wrote out the formula again, or read a made-up game from JSON. So tests play two games that differ only in their unanswered towers' periods and gusts. The page's words and its attributes have to be the same in both, apart from the lean of a tower that's being watched. The attributes are those on a list, and test/attributes.sh fails if the markup sets one that isn't. A tower's number of floors is a loose hint, on purpose.
-- Only tested: that both weights, in the shaft and in the peephole, are drawn as the pose says.
+- Proved: the weight's angle is zero unless it's given a locked answer, and a game only gives out answers that it has locked.
+- Checked by the compiler: only a locked answer can run a storm, and a cable can only be locked in the saved game. The formulas for the best cable and for a cable's timing are only used after a lock, to show, score or judge answers.
+- Only tested: that no screen gives the answer away by other means. Two games that differ only in their unanswered towers' periods and gusts have to show the same page, apart from the lean of a tower that's being watched. A tower's number of floors is a loose hint, on purpose.
 
 **A game in play is never lost without asking, and a locked cable is never changed.**
-- Proved: no move changes a game's towers, or changes or takes back a locked cable, until that game is over or given up. A new game only starts if none is in play. A cable is only locked, and a game only given up, if the saved game is still the one that the move names.
-- Proved: the page only gives a game up after the player has said yes. The compiler checks that nothing writes to storage but `session.make`, which applies a move to the saved game in one line, and `session.keep`, which is proved not to write under the game's key.
-- Only tested: that line itself, that a move names the game that the player saw, and that a reload or a second tab doesn't reopen an answer, even if that tab is out of date.
-- Only tested: that a game takes all the room that it needs when it's first saved, so that its locks are still saved if storage fills up afterward.
-- This depends on the browser's storage. If it refuses a lock all the same, the page says so and plays on, and a reload before the next save reopens that tower. A browser that's killed can lose its last minute of saves too.
+- Proved: until a game is over or given up, no move changes its towers, or changes or takes back a locked cable. A new game only starts if none is in play.
+- Proved: the page only gives a game up after the player has said yes. A move that locks a cable or gives up says which game it's for, and does nothing if the saved game is another.
+- Checked by the compiler: only two functions write to storage. One saves a move, and the other, which saves past games, is proved to leave the game in play alone.
+- Only tested: that a move is for the game that the player saw, and that a reload or an out-of-date tab doesn't reopen an answer. So is that a game takes all its room at the start, so that its locks are still saved if storage fills up later.
 
 **If the browser has room, each finished game is in the notebook exactly once, as it was played, until it drops out as the oldest or the player agrees to forget it.**
-- Proved, of the list in `history`: offering it a finished game adds that game unchanged, unless it's the one that was last offered, and drops only the oldest, and only if there were 20. Offering the same game again, or an unfinished one, adds and drops nothing. A game that was offered while in play is added when it's offered finished. Forgetting removes just the games that it names, one for each naming if some are alike, and offering the saved game again doesn't bring one back.
-- Proved: the page only forgets after the player has said yes.
-- Only tested: that the page offers the game that's in storage, when it opens and before and after each move, and saves the result. So are reloads, second tabs, full storage, and that forgetting names the games that the player saw.
-- Only tested: that past games leave the room for a game's locks. Twenty of them take about 72,000 characters.
-- A browser has no lock on its storage. If two tabs make different changes to the past games within a few milliseconds, one can be lost. Past games that can't be read are set aside under `tower-sway-history.unread`, and the list starts afresh.
+- Proved, of the list of past games: a game that it's shown in play, and then finished, is added unchanged. Showing it that game again, or an unfinished one, adds nothing. Adding a game drops only the oldest, and only if there were 20. Games are numbered in order.
+- Proved: "Forget past games" only acts after the player has said yes. It removes just the games that it's given, and showing the list the saved game again doesn't bring one back.
+- Only tested: that the page shows the list the saved game, on opening and around each move, and changes the list in no other way. So is that the list tells one finished game from another, and that forgetting is given the games that the player was asked about.
+- Only tested: that past games leave room for a game's locks. Twenty of them take about 72,000 characters.
+- If two tabs make different changes to the past games within a few milliseconds, one can be lost. Past games that can't be read are set aside under `tower-sway-history.unread`, and the list starts afresh without saying so.
 
-**Using the notebook never changes the game in play, and tells nothing about a tower that hasn't been left.**
+**Using the notebook never changes the game in play, and "This game" tells nothing about a tower that hasn't been left.**
 - Checked by the compiler: nothing in the notebook makes a move.
-- Proved: `Game.left_behind` gives just the towers that have been left, with their cables.
-- Only tested: that the notebook draws nothing else of the game in play. It has to be the same for two games that differ in the later towers' periods and gusts, and in the cable that's locked for the tower in play. That a watch and a storm wait, and that a cable stays paid out, are only tested too.
+- Proved: a game's list of the towers left behind has just those towers, with their cables.
+- Only tested: that the notebook shows nothing else of the game in play, that a watch and a storm wait for it, and that a cable stays paid out.
 
 **Everyone who plays from one link gets the sender's towers and storms, and a link carries nothing of how the sender played.**
-- Proved: a new game records its seed, which no move changes while it's in play. A game that has its seed and that seed's towers has a link, which depends on the seed alone.
-- Proved: a game's link is at most 200 characters beyond the page's address, and reads back as a seed that gives that game's very towers and gusts. If that part is cut short, and any of it is left, it reads as broken.
-- Proved: the page only starts a friend's game with the seed that it read from its address, and that game has the seed's towers. The rules above about a game in play cover that move too.
-- Only tested: the code between a link and the address bar or the clipboard, that each button is given the right game, that one wrong digit breaks a link, and that the same cables earn the same points in another browser. Only Chromium's arithmetic has been tried.
-- A link only lasts as long as towers are drawn in the same way. A test in link.tests fails if one known seed's towers change.
+- Proved: a new game records its seed, the number that its towers are drawn from, and no move changes that. Its link depends on the seed alone.
+- Proved: a link is at most 200 characters beyond the page's address, and reads back as that game's very towers and gusts. If that part is cut short, and any of it is left, it reads as broken.
+- Proved: a friend's game has the towers of the link that the page read. Like any new game, it can't replace a game in play without a yes.
+- Only tested: reading the link from the address bar, copying it, that each button has the right game, and that one wrong digit breaks a link. So is that the same cables earn the same points in another browser, and only Chromium has been tried.
+- A link only lasts as long as towers are drawn in the same way. A test fails if one known seed's towers change.
 
 **Starting over brings new towers.**
-- Proved: unless a game is started from a link, its seed is drawn at random from at least a billion, and the game has that seed's towers.
+- Proved: unless a game is started from a link, its towers come from a seed that's drawn at random from at least a billion.
 - Only tested: that different seeds give different towers. There are only 50 periods, so a new game will usually have a couple that the last game had.
 
-It's also proved that a storm's stated speed is two to five times the true one. That it plays at that speed, and that a tower is watched at its true speed, are only tested. So are the points, the coffee, the chart and its verdict.
+**A player who catches on is told at which tower.**
+- Proved: "close" has the bounds above. The search finds the earliest of towers 3 to 7 that passes the code's test, and finds none if every cable was close or the last two weren't.
+- Proved: if a verdict has such a tower, every cable from there on is close, apart from its one exception, which isn't.
+- Only tested: that the code's test is the rule above, and that the verdict has the tower that the search found. The tests use a separate model, which shares the code for the figure.
 
-Of catching on, it's proved that "close" has the bounds above, that the tower named is the earliest of 3 to 7 that passes the code's test, and that none is named if every cable was close or the last two weren't. It's also proved that, from that tower on, the one that's found as the exception isn't close, and all the others are. The sentence that names it is only tested. That the code's test is the rule above is only tested, against a separate model that shares the code for the figure. It's proved that past games are numbered in order, and that `first_highest` finds the earliest highest total. The totals and the list as it's drawn are only tested.
-
-These are only tested too:
-- When a watch or a storm runs out by itself, the buttons at the foot of the panel take no presses for 0.7 s.
-- In a short window, the watch, the storm, the result and the chart each open on what they're about, even if that leaves their button out of view.
-- Only the finger that took the weight moves it. Moving the weight during a watch ends the watch, once it's let go.
+**Points, speeds and controls.**
+- Proved: of a list of totals, the earliest highest is the one picked. The speed that's stated for a storm is two to five times the true one.
+- Only tested: the points and their totals, the coffee, the chart and its verdict, and these:
+  - A storm plays at its stated speed, and a tower is watched at its true speed.
+  - When a watch or a storm runs out by itself, the buttons at the foot of the panel take no presses for 0.7 s.
+  - In a short window, the watch, the storm, the result and the chart each open on what they're about, even if that leaves their button out of view.
+  - Only the finger that took the weight moves it. Moving the weight during a watch ends the watch, once it's let go.
 
 ## What's simplified
 
@@ -132,6 +137,6 @@ It's all in site/src.
 | Screens | `app`, `welcome`, `invitation`, `tuning`, `storm`, `result`, `report`, `notebook`, with `past_games`, `challenge`, `broken_link`, `heading`, `progress`, `aside`, `logbook` and `in_view` |
 | Drawings | `scenery`, `architecture`, `building`, `shaft`, `mug`, `sway_trace`, `chart` |
 
-Most tests are beside the file that they test. secrets.tests looks for what the page gives away, model.tests has the separate model, and every_storm.tests has the search of all the gusts' strengths.
+Most tests are beside the file that they test. secrets.tests looks for what the page gives away in its words and in a list of attributes, and test/attributes.sh fails if the markup sets one that isn't on that list. model.tests has the separate model, and every_storm.tests has the search of all the gusts' strengths.
 
 The page uses Stet's look, icons, dialog, toasts, tooltips and data table. It leaves out widgets/shortcuts, since its only keys are those of its own buttons and slider, and widgets/tabs, since the notebook's two parts fit on one page. What it says about a link isn't a toast: on a phone that would cover the next button, and "copied" mustn't linger over another game or a later refusal. It leaves out extra/code_view, since a link that couldn't be copied only needs a field, and not a second copy button. Stet has no part for charts here, so those are plain SVG.
