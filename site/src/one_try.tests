@@ -1,0 +1,113 @@
+import test_tabs { BrowserTab, css, open_tab }
+import ./game { Game }
+import ./helpers {
+  best_cables, finish, known_game, learner, open_game, played_with, saved_game, store_past,
+}
+
+with test_tabs
+
+const link_a = "/#towers=7x17"
+const link_b = "/#towers=8x18"
+const refusal = "These towers have already been played in this browser."
+
+fn click_each(tab: BrowserTab, labels: Str) {
+  for label in labels.split('|') { tab.click(label) }
+}
+
+fn lock(tab: BrowserTab, cable: Int) {
+  tab.click("I’ve got it")
+  tab.type("Cable length", "{cable}")
+  tab.click("Lock the cable")
+}
+
+fn is_refused(tab: BrowserTab, sent: Str) -> Bool {
+  tab.visit(sent)
+  tab.is_visible(refusal) and not tab.is_visible("Start")
+}
+
+test "a link can be started again until a cable is locked, and then only in another browser" {
+  (tab, waiting) = (open_tab(link_a), open_tab(link_a))
+  click_each(tab, "Start|Start over|Yes, start over")
+  tab.visit(link_a)
+  tab.click("Start")
+  lock(tab, 19)
+  tab.click("Skip to the result")
+  expect tab.texts(css(".points strong")) == ["33"]
+  click_each(tab, "Start over|Yes, start over")
+  expect is_refused(tab, link_a)
+  tab.reload()
+  for shown in [tab, waiting] {
+    expect shown.is_visible(refusal) and shown.texts(css("main button")) == ["Play ten new towers"]
+  }
+
+  tab.click("Play ten new towers")
+  expect tab.is_visible("Tower 1 of 10") and tab.address() == "/"
+  expect saved_game(tab).towers != known_game().towers
+
+  other = open_tab(link_a, browser: "other")
+  other.click("Start")
+  expect saved_game(other) == known_game()
+}
+
+test "a finished game's link loses nothing, and stays refused once the game is forgotten" {
+  tab = open_tab(link_a)
+  tab.click("Start")
+  finish(tab, best_cables)
+  expect is_refused(tab, link_a)
+  tab.click("Notebook")
+  expect tab.texts(css(".past-games tbody tr")) == ["Game 1 Highest 1000 You feel the square root"]
+  tab.click("Close")
+
+  tab.visit(link_b)
+  tab.click("Start")
+  lock(tab, 30)
+  expect is_refused(tab, link_a) and tab.texts(css("main button")) == ["Back to my game"]
+  tab.click("Back to my game")
+  expect tab.is_visible("Harbor Blade") and tab.has_text(css(".panel"), "locked at 3.0 m")
+
+  click_each(tab, "Notebook|Forget past games|Yes, forget them|Close")
+  tab.reload()
+  expect is_refused(tab, link_a)
+  tab.visit(link_b)
+  expect tab.texts(css("main button")) == ["Keep playing"]
+}
+
+test "the sender's own link is refused, even once its game has dropped out of the notebook" {
+  set_time_limit(120s)
+  tab = open_tab("/")
+  tab.click("Start")
+  finish(tab, learner, seed: saved_game(tab).seed else panic("there's no seed"))
+  tab.click("Challenge a friend")
+  sent = "/#{tab.copied()?.cut('#').1 else panic("nothing was copied")}"
+  expect is_refused(tab, sent)
+  tab.visit("/")
+  for seed in 1..=20 { finish(tab, learner, seed: seed) }
+  tab.reload()
+  expect is_refused(tab, sent)
+}
+
+test "games that an earlier page saved are refused too, even once they're gone" {
+  var in_play = Game(8)
+  in_play.lock(0, 30)
+  tab = open_game(in_play)
+  store_past(tab, [played_with(learner)], is_heard: false)
+  tab.reload()
+  expect is_refused(tab, link_a)
+  click_each(tab, "Back to my game|Notebook|Forget past games|Yes, forget them|Close")
+  click_each(tab, "Start over|Yes, start over")
+  tab.reload()
+  expect is_refused(tab, link_a) and is_refused(tab, link_b)
+}
+
+test "if an earlier page has started a past game's towers again, the notebook holds its answers back" {
+  tab = open_game(played_with(learner[..2]))
+  store_past(tab, [played_with(best_cables), played_with(best_cables, seed: 8)])
+  click_each(tab, "Notebook|Game 1")
+  expect tab.count(css("dialog :is(.chart, table)")) == 0
+  expect tab.has_text(css("dialog"), "You’re playing these towers now")
+  click_each(tab, "Back|Game 2")
+  expect tab.count(css("dialog tbody tr")) == 10
+
+  click_each(tab, "Close|Start over|Yes, start over|Notebook|Game 1")
+  expect tab.texts(css("dialog .total p")) == ["1000 of 1000 points"]
+}
