@@ -1,7 +1,9 @@
+import random
 import test_tabs { BrowserTab, css, open_tab }
 import ./game { Game }
 import ./helpers {
-  best_cables, finish, known_game, learner, open_game, played_with, saved_game, store_past,
+  best_cables, finish, known_game, learner, open_game, played_with, saved_game, saved_history,
+  store_past,
 }
 
 with test_tabs
@@ -110,4 +112,54 @@ test "if an earlier page has started a past game's towers again, the notebook ho
 
   click_each(tab, "Close|Start over|Yes, start over|Notebook|Game 1")
   expect tab.texts(css("dialog .total p")) == ["1000 of 1000 points"]
+}
+
+type Deed = open_link | play | give_up | finish | forget | reload
+
+fn click_if_shown(tab: BrowserTab, labels: Str) {
+  for label in labels.split('|') {
+    if tab.is_visible(label) { tab.click(label) }
+  }
+}
+
+test "whatever two tabs do, no tower is offered again once it has had a cable" {
+  set_time_limit(240s)
+  var rng = random.new(each(1, 2, 3, 4))
+  links = [link_a, link_b, "/#towers=9x19"]
+  tabs = [open_tab(link_a), open_tab(link_b)]
+  for tab in tabs { tab.set_frame_rate(1) }
+
+  // How many towers have had a cable, for each seed.
+  var answered = Map<Int?, Int>()
+  for _ in 0..40 {
+    tab = tabs[rng.below(2)]
+    is_in_play = tab.count(css(".tower-heading")) == 1
+    match if is_in_play { Deed.all[rng.below(Deed.all.size)] } else { Deed.open_link } {
+      :open_link => {
+        index = rng.below(links.size)
+        tab.visit(links[index])
+        if not answered.has(7 + index) { expect not tab.is_visible(refusal) }
+        click_if_shown(tab, "Start|Yes, give it up|Keep playing|Back to my game")
+        click_if_shown(tab, "Play ten new towers")
+      }
+      :play => {
+        click_if_shown(tab, "Skip to the result|Next tower|I’ve got it|Longer|Lock the cable")
+        answered[saved_game(tab).seed] = saved_game(tab).cables.size
+      }
+      :give_up => click_each(tab, "Start over|Yes, start over")
+      :finish => {
+        seed = saved_game(tab).seed else panic("there's no seed")
+        finish(tab, learner, seed: seed)
+        answered[seed] = 10
+      }
+      :forget => click_if_shown(tab, "Notebook|Forget past games|Yes, forget them|Close")
+      :reload => tab.reload()
+    }
+
+    if tab.count(css(".tower-heading")) == 1 {
+      in_play = saved_game(tab)
+      expect in_play.cables.size == (answered.get(in_play.seed) else 0)
+      expect saved_history(tab).games.all(past => past.towers != in_play.towers)
+    }
+  }
 }
