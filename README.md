@@ -11,10 +11,6 @@ It's written in Stet, whose pages are experimental, and it has only been tried i
     stet prove          # proves the claims
     stet release        # writes the site to site/dist
 
-## Open question
-
-**Should a link refuse towers that this browser has already played?** It doesn't, since the ticket lets anyone who opens a link start on it. So a player who has finished or given up a link's game, the sender included, can play it again knowing its answers, and that counts as another game.
-
 ## Challenging a friend
 
 "Challenge a friend" is on the closing screen, and on a past game that's open in the notebook. It copies a link and says so. If the browser won't copy, it shows the link, already selected. A game that was saved by a page from before there were links has no such button.
@@ -23,6 +19,7 @@ The link is the page's address and about 20 characters more, such as `#towers=12
 - Whoever opens it is told that a friend sent these towers. Nothing changes until they start, and from there it's an ordinary game. The link then leaves the address, so a reload goes on with that game.
 - If another game is in play, the page says so, and offers to go back to it. Starting on the friend's towers asks before it gives that game up.
 - If the game in play has the link's own towers, the page only offers to go on with it.
+- Otherwise, if this browser has ever locked a cable on those towers, the page says that they've already been played here, and won't start them. It offers the way back to the game in play, or else ten new towers. That goes for the sender too, and it outlasts a reload, "Start over", forgetting past games and dropping out of the notebook.
 - If a link was cut short, or has a wrong digit, a notice above the usual screen says that it doesn't work. That stays until it's dismissed or a new game starts. Anything else after a `#` is ignored.
 
 ## The notebook
@@ -33,6 +30,7 @@ Every screen has a Notebook button. The notebook closes by its button or Escape,
 
 **Past games** has the latest 20 games, newest first, with each one's number, points and verdict. The highest total in the list is marked, the earliest on a tie. Choose one to see its chart, verdict and table.
 - A game goes in when you press "See your chart", and one that's given up sooner isn't kept. A finished game that was saved before there was a notebook goes in when the page opens.
+- A past game doesn't show its answers while the same towers are in play, as they can be if an earlier page started them again.
 - They're numbered from 1, and the numbers go on when the oldest drops out. They outlast a reload and "Start over", and all tabs share them.
 - "Forget past games" asks first, and numbering then begins again at 1. It forgets the games that you were asked about, so one that another tab finishes while the question is open stays, as game 1.
 - If the browser has no room for a finished game, the page says so, leaves it off the list and plays on. It tries again at a reload and whenever the notebook is opened, and for the last time when you leave that game's closing screen. Forgetting past games forgets that one too. If the browser refused to save the game itself as well, a reload goes back to before its end, and it's kept when it's finished again.
@@ -48,17 +46,19 @@ The verdict then names that tower, and the figure and the chart's trend come fro
 
 ## Limits
 
-- **A lock may not outlast a browser that's killed.** Killing it just after a result reopens that tower, with its answer already seen. It can lose the notebook's last minute too.
+- **One try is per browser.** A second player at one computer needs a private window or another profile. Clearing the site's data forgets which towers have been played.
+- **Played towers are remembered while there's room.** There's no limit on how many, and 1,000 games take about 32,000 characters. If the browser has no room for one, play goes on, and nothing is said. The tab tries again at each move, and refuses that link meanwhile. After a reload, it's only refused if it was saved, or its game is in the notebook or is still the saved game.
+- **Of an earlier page's games, it only knows those that it finds,** in the notebook or in play. A tab that still runs an earlier page refuses no link.
+- **A lock may not outlast a browser that's killed.** Killing it just after a result reopens that tower, with its answer already seen. It can lose the last minute of the notebook and of the played towers too.
 - **Play goes on if the browser refuses to save a lock.** The page says so, and a reload reopens that tower.
 - **"Best" means the cable that swings in time.** In some storms a cable beside it cuts a little more of the sway, by under 0.4 of a percentage point, and the page still calls that one too short or too long.
 - **The answers are only kept off the page.** Each tower's period is in the saved game, where the browser's developer tools can read it. A link's towers can be worked out from its number too.
 
 ## The rules that it keeps
 
-"Proved" means for every input, and "only tested" means for the cases that were tried. Three gaps apply to all of these rules:
+"Proved" means for every input, and "only tested" means for the cases that were tried. Two gaps apply to all of these rules:
 - **What's on the screen is only tested,** since no proof says what a page draws. Proofs about the whole page rest on Stet's experimental model of pages.
 - **Saving and loading are only tested,** and so are reloads, second tabs and full storage. The limits above say when a browser can lose a save.
-- **A link can bring back towers that this browser has already played.** A player can then try one tower again and again, and a past game in the notebook can show the answers to the game in play. See the open question above.
 
 **The best cable is worked out for each tower, and always fits inside its shaft.**
 - Proved: it's the schoolbook length, g·T²/4π², to the nearest 10 cm, and a slower tower always gets a longer one. The winch can go both shorter and longer. The best cable and every locked cable leave a meter above the floor for the weight.
@@ -77,10 +77,15 @@ The verdict then names that tower, and the figure and the chart's trend come fro
 - Checked by the compiler: only a locked answer can run a storm, and a cable can only be locked in the saved game. The formulas for the best cable and for a cable's timing are only used after a lock, to show, score or judge answers.
 - Only tested: that no screen gives the answer away by other means. Two games that differ only in their unanswered towers' periods and gusts have to show the same page, apart from the lean of a tower that's being watched. A tower's number of floors is a loose hint, on purpose.
 
+**Within the limits above, a browser gets one try at each tower, and the notebook never shows the answers to the game in play.**
+- Proved: no move starts towers that are on the list of tried ones that it's given, and any others start whenever no game is in play. A game with a lock is on the list once the list has been shown it, and nothing takes one off.
+- Only tested: that the page shows the list every game, saves it and gives it to each move, and that the notebook holds back a past game whose towers are in play.
+- Towers are known by their ten periods, in order. A list that can't be read is set aside under `tower-sway-tried.unread`, and begins again from the notebook and the saved game.
+
 **A game in play is never lost without asking, and a locked cable is never changed.**
 - Proved: until a game is over or given up, no move changes its towers, or changes or takes back a locked cable. A new game only starts if none is in play.
 - Proved: the page only gives a game up after the player has said yes. A move that locks a cable or gives up says which game it's for, and does nothing if the saved game is another.
-- Checked by the compiler: only two functions write to storage. One saves a move, and the other, which saves past games, is proved to leave the game in play alone.
+- Checked by the compiler: only two functions write to storage. One saves a move, and the other, which saves past games and played towers, is proved to leave the game in play alone.
 - Only tested: that a move is for the game that the player saw, and that a reload or an out-of-date tab doesn't reopen an answer. So is that a game takes all its room at the start, so that its locks are still saved if storage fills up later.
 
 **If the browser has room, each finished game is in the notebook exactly once, as it was played, until it drops out as the oldest or the player agrees to forget it.**
@@ -132,11 +137,11 @@ It's all in site/src.
 
 | Part | Files |
 |-|-|
-| Rules, with no vars or views | `timing`, `wind`, `tower`, `game`, `moves`, `motion`, `replay`, `pose`, `intuition`, `history`, `link` |
+| Rules, with no vars or views | `timing`, `wind`, `tower`, `game`, `moves`, `motion`, `replay`, `pose`, `intuition`, `history`, `tried`, `link` |
 | State | `session`, `address`, `stopwatch`, `grace` |
 | Screens | `app`, `welcome`, `invitation`, `tuning`, `storm`, `result`, `report`, `notebook`, with `past_games`, `challenge`, `broken_link`, `heading`, `progress`, `aside`, `logbook` and `in_view` |
 | Drawings | `scenery`, `architecture`, `building`, `shaft`, `mug`, `sway_trace`, `chart` |
 
-Most tests are beside the file that they test. secrets.tests looks for what the page gives away in its words and in a list of attributes, and test/attributes.sh fails if the markup sets one that isn't on that list. model.tests has the separate model, and every_storm.tests has the search of all the gusts' strengths.
+Most tests are beside the file that they test. one_try.tests looks for a second try at a tower. secrets.tests looks for what the page gives away in its words and in a list of attributes, and test/attributes.sh fails if the markup sets one that isn't on that list. model.tests has the separate model, and every_storm.tests has the search of all the gusts' strengths.
 
 The page uses Stet's look, icons, dialog, toasts, tooltips and data table. It leaves out widgets/shortcuts, since its only keys are those of its own buttons and slider, and widgets/tabs, since the notebook's two parts fit on one page. What it says about a link isn't a toast: on a phone that would cover the next button, and "copied" mustn't linger over another game or a later refusal. It leaves out extra/code_view, since a link that couldn't be copied only needs a field, and not a second copy button. Stet has no part for charts here, so those are plain SVG.

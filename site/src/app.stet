@@ -38,7 +38,13 @@ claim before session.forget(_) { dialog.confirm returned true }
 claim never uses History.forget except [session.forget]
 
 // Only the game's own screens make moves, so nothing in the notebook does.
-claim never uses session.make except [Welcome, Playing, ask_to_start_over, invitation.ask_to_accept]
+claim never uses session.make except [
+  Welcome,
+  Invitation,
+  Playing,
+  ask_to_start_over,
+  invitation.ask_to_accept,
+]
 
 // Each game's towers are drawn by lot, since the player has seen the answers to the last game's.
 claim before session.make(move) {

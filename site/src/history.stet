@@ -76,7 +76,7 @@ pub fn History.follow(edit self, saved: Game?) {
 }
 
 // Forgets the games that the player was asked about. Another tab may have finished one since, and
-// that one stays, even if it was played from a link and is just like one of them.
+// that one stays, even if it's just like one of them.
 pub fn History.forget(edit self, seen: [Game]) {
   claim apart_from(@games, seen) == apart_from(old @games, seen) and @dropped == 0
   claim every played: Game {

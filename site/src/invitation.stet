@@ -5,15 +5,13 @@ import ./session
 import ./tower { invent_skyline }
 import ./welcome { Introduction }
 
-live in_play = if session.current?.stage() == :over { none } else { session.current }
-
-fn is_playing(seed: Int) -> Bool { @in_play?.towers == invent_skyline(seed) }
+fn is_playing(seed: Int) -> Bool { session.unfinished?.towers == invent_skyline(seed) }
 
 pub action ask_to_accept() {
   skip if running
 
   :towers(seed) = address.received() else return
-  if @in_play is some(seen) {
+  if session.unfinished is some(seen) {
     is_sure = await dialog.confirm(
       "Give up your game?",
       detail: "You’ll lose the towers that you’ve played, and start on your friend’s.",
@@ -22,7 +20,11 @@ pub action ask_to_accept() {
       is_destructive: true,
     )
     if not is_sure { return }
-    session.abandon(seen)
+
+    // Another tab may have tried these towers meanwhile, and then there's nothing to give it up
+    // for.
+    session.catch_up()
+    if not session.has_tried(seed) { session.abandon(seen) }
   }
 
   session.accept(seed)
@@ -32,11 +34,25 @@ pub action ask_to_accept() {
 }
 
 pub view Invitation(seed: Int) {
-  <Introduction title="A friend sent you these towers.">
+  live is_spent = session.has_tried(seed) and not is_playing(seed)
+  live title = if @is_spent {
+    "These towers have already been played in this browser."
+  } else {
+    "A friend sent you these towers."
+  }
+
+  <Introduction title={@title}>
     if is_playing(seed) {
       <button class="step" autofocus on.click={address.drop_link()}>"Keep playing"</button>
       <small>"You’ve already started on them."</small>
-    } else if @in_play is some(played) {
+    } else if @is_spent {
+      if session.unfinished is none {
+        <button class="step" autofocus on.click={session.start()}>"Play ten new towers"</button>
+      } else {
+        <button class="step" autofocus on.click={address.drop_link()}>"Back to my game"</button>
+      }
+      <small>"Each tower gets one try. A second player needs a private window."</small>
+    } else if session.unfinished is some(played) {
       <button class="step" autofocus on.click={ask_to_accept()}>"Start"</button>
       <button class="back" on.click={address.drop_link()}>"Back to my game"</button>
       <small>"You’re on tower {played.at + 1} of another game."</small>

@@ -70,8 +70,8 @@ test "opening a link again in mid-game reopens no tower" {
   expect tab.has_text(css(".panel"), "locked at 2.1 m") and saved_game(tab) == played
 }
 
-test "a link follows a finished game without asking, and both are kept, even if they're alike" {
-  earlier = played_with(learner, seed: each(7, 8))
+test "a link follows a finished game without asking, and both are kept" {
+  earlier = played_with(learner, seed: 8)
   tab = open_link_over(earlier)
   tab.click("Start")
   expect saved_game(tab) == known_game()

@@ -3,6 +3,7 @@
 import ./game { Game }
 import ./timing { Cable }
 import ./tower { invent_skyline, tower_count, weight_room }
+import ./tried { Tried }
 
 pub type Move =
   | start(seed: Int)
@@ -24,7 +25,7 @@ spec fn loses_nothing(before: Game?, after: Game?) -> Bool {
     and every i in 0..was.cables.size { now.cables[i] == was.cables[i] }
 }
 
-pub fn make(edit saved: Game?, move: Move) {
+pub fn make(edit saved: Game?, move: Move, tried: Tried) {
   // The only game that can be lost is the one that the player gave up, just as they saw it.
   claim if move is :abandon(seen) and old saved == seen {
     saved is none
@@ -34,10 +35,18 @@ pub fn make(edit saved: Game?, move: Move) {
 
   claim if move is :abandon(seen) and old saved != seen { saved == old saved }
 
-  // A new game has the seed's towers, and starts whenever no game is in play.
+  // No move gives a second try. Towers that have been tried can only be the ones that were already
+  // there, with every cable that they had.
+  claim if saved is some(now) and tried.has(now.towers) {
+    old saved is some(was) and was.towers == now.towers and was.cables.size <= now.cables.size
+  }
+
+  // A new game has the seed's towers, and starts whenever they're untried and no game is in play.
   claim if move is :start(seed) | :accept(seed) {
     if old saved is some(was) and was.at < tower_count {
       saved == was
+    } else if tried.has(invent_skyline(seed)) {
+      saved == old saved
     } else {
       saved is some(now)
         and now.towers == invent_skyline(seed)
@@ -67,7 +76,8 @@ pub fn make(edit saved: Game?, move: Move) {
 
   match move {
     :start(seed) | :accept(seed) => if saved is none or saved?.stage() == :over {
-      saved = Game(seed)
+      fresh = Game(seed)
+      if not tried.has(fresh.towers) { saved = fresh }
     }
     :lock(seen, cable) => if edit saved is some(played) and played == seen {
       played.lock(seen.at, cable)

@@ -60,13 +60,20 @@ pub view Notebook(on.close) {
     </header>
     <div class="pages">
       if @shown is some(kept) {
-        <Report answers={kept.game.answers()} id_prefix="past-">
-          <Challenge game={kept.game}/>
-        </Report>
+        // An earlier page may have started a past game's towers again.
+        if session.unfinished?.towers == kept.game.towers {
+          <p class="blank" tabindex="-1" autofocus>
+            "You’re playing these towers now, so their answers are held back."
+          </p>
+        } else {
+          <Report answers={kept.game.answers()} id_prefix="past-">
+            <Challenge game={kept.game}/>
+          </Report>
+        }
       } else {
         <section class="this-game">
           <h3>"This game"</h3>
-          if session.current is some(played) and played.stage() != :over {
+          if session.unfinished is some(played) {
             <ThisGame answers={played.left_behind()}/>
           } else {
             <p class="blank">"No game is in play."</p>

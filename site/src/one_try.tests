@@ -2,8 +2,8 @@ import random
 import test_tabs { BrowserTab, css, open_tab }
 import ./game { Game }
 import ./helpers {
-  best_cables, finish, known_game, learner, open_game, played_with, saved_game, saved_history,
-  store_past,
+  best_cables, finish, known_game, learner, open_game, played_with, save_text, saved_game,
+  saved_history, store_past,
 }
 
 with test_tabs
@@ -112,6 +112,57 @@ test "if an earlier page has started a past game's towers again, the notebook ho
 
   click_each(tab, "Close|Start over|Yes, start over|Notebook|Game 1")
   expect tab.texts(css("dialog .total p")) == ["1000 of 1000 points"]
+}
+
+// Gives a tab what another browser has saved, without its hearing of it.
+fn copy_unheard(from: BrowserTab, to: BrowserTab, keys: [Str]) {
+  for key in keys {
+    to.store(:local, key, from.stored(:local, key), is_heard: false)
+  }
+}
+
+test "a tab that missed the try neither starts the link nor gives up a game for it" {
+  tab = open_game(known_game())
+  lock(tab, 19)
+  click_each(tab, "Start over|Yes, start over")
+  late = open_tab(link_a, browser: "late")
+  is_in_play = each(false, true)
+  if is_in_play { late.store(:local, "tower-sway", save_text(Game(8))) }
+  copy_unheard(tab, late, ["tower-sway-tried"])
+  late.click("Start")
+  if is_in_play { late.click("Yes, give it up") }
+  expect late.is_visible(refusal) and late.is_visible("Back to my game") == is_in_play
+}
+
+test "with no room to remember a game, play goes on, and it's remembered once there is" {
+  tab = open_tab(link_a)
+  tab.set_storage_full(true)
+  tab.click("Start")
+  lock(tab, 19)
+  click_each(tab, "Start over|Yes, start over")
+  tab.set_storage_full(false)
+  tab.click("Start")
+  tab.reload()
+  expect is_refused(tab, link_a)
+}
+
+test "a damaged list of tried towers is set aside, and begins again from the notebook" {
+  tab = open_tab("/")
+  store_past(tab, [played_with(learner)])
+  tab.store(:local, "tower-sway-tried", "[7")
+  tab.reload()
+  click_each(tab, "Notebook|Forget past games|Yes, forget them|Close")
+  expect is_refused(tab, link_a) and tab.stored(:local, "tower-sway-tried.unread") == "[7"
+}
+
+test "new towers are drawn again if the lot falls on ones that have been tried" {
+  // A test's first draw is always this one.
+  first_draw = 330_359_800
+  is_tried = each(false, true)
+  tab = open_tab("/")
+  if is_tried { store_past(tab, [played_with(learner, seed: first_draw)]) }
+  tab.click("Start")
+  expect (saved_game(tab).seed != first_draw) == is_tried
 }
 
 type Deed = open_link | play | give_up | finish | forget | reload

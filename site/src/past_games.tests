@@ -272,10 +272,12 @@ test "a tab that's still on an earlier game's chart doesn't say that it was left
 test "a yes to forgetting doesn't take a game finished meanwhile that's just like a past one" {
   tab = open_tab("/")
   finish(tab, best_cables)
-  other = open_tab("/#towers=7x17")
+  other = open_tab("/")
   tab.click("Notebook")
   tab.click("Forget past games")
-  other.click("Start")
+
+  // Only an earlier page would start the same towers again.
+  other.store(:local, "tower-sway", save_text(played_with([])))
   finish(other, best_cables)
   tab.click("Yes, forget them")
   expect listed(other) == ["Game 1 Highest 1000 You feel the square root"]

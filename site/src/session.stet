@@ -1,5 +1,5 @@
-// The game in play and the past games. They're saved after every move and shared by every tab, so
-// neither a reload nor a second tab can reopen an answer.
+// The game in play, the past games and the towers that have been tried. They're saved after every
+// move and shared by every tab, so neither a reload nor a second tab can reopen an answer.
 import json { Json }
 import storage
 import widgets/toasts
@@ -8,12 +8,15 @@ import ./game { Game }
 import ./history { History }
 import ./moves { Move }
 import ./timing { Cable }
+import ./tower { invent_skyline }
+import ./tried { Tried }
 
 data Saved { game: Game? = none }
 Saved is Json
 
 const game_key = "tower-sway"
 const history_key = "tower-sway-history"
+const tried_key = "tower-sway-tried"
 
 // Every save is padded to this many bytes, so that a game takes all the room that it needs at its
 // start. If a lock didn't fit, a reload would reopen a tower whose answer had been seen.
@@ -23,6 +26,7 @@ fn padded_text(value: Saved) -> Text { json.encode(value).pad_end(save_size) }
 
 live saved = storage.slot(game_key, Saved {}, to_text: padded_text)
 pub live current = @saved.value.game
+pub live unfinished = if @current?.stage() == :over { none } else { @current }
 
 // Past games have a key of their own, so that one that doesn't fit can't hold back a lock. This
 // slot is only read. If it refused a save itself, it would go on showing games that a reload would
@@ -36,10 +40,30 @@ var was_refused = false
 pub live is_left_out =
   (@was_refused or @saved.has_failed) and @current is some(played) and @past.is_missing(played)
 
-// These two start nothing while a game is in play.
+// The tried towers have their own key too, so that they outlast the past games. This slot is also
+// only read.
+live remembered = storage.slot(tried_key, Tried())
+
+// All that this tab has known to be tried, which the browser may have had no room for.
+var noted = Tried()
+
+live tried = {
+  var all = copy @remembered.value
+  all.take_in(@noted)
+  for played in @past.games { all.note(played) }
+  if @current is some(played) { all.note(played) }
+  all
+}
+
+pub fn has_tried(seed: Int) -> Bool { @tried.has(invent_skyline(seed)) }
+
+// These two start nothing while a game is in play, nor on towers that have been tried.
 pub fn start() {
   address.drop_link()
-  make(:start(Random.below(1_000_000_000)))
+  loop {
+    seed = Random.below(1_000_000_000)
+    if not has_tried(seed) { return make(:start(seed)) }
+  }
 }
 
 pub fn accept(seed: Int) { make(:accept(seed)) }
@@ -56,7 +80,8 @@ pub fn abandon(seen: Game) { make(:abandon(seen)) }
 // A move may replace a finished game, or finish one.
 fn make(move: Move) {
   catch_up()
-  @saved.change(it => moves.make(edit it.game, move))
+  known = @tried
+  @saved.change(it => moves.make(edit it.game, move, known))
   catch_up()
 }
 
@@ -66,7 +91,8 @@ task take_in_saved_game {
   warn_if_left_out()
 }
 
-// Puts the saved game among the past ones, if it's finished and hasn't been put there yet.
+// Remembers the towers that have been tried, and puts the saved game among the past ones, if it's
+// finished and hasn't been put there yet.
 pub fn catch_up() {
   change_past((edit _past) => {})
 }
@@ -76,34 +102,53 @@ pub fn forget(seen: [Game]) {
   if @was_refused {
     toasts.show("Your browser wouldn’t let the past games be forgotten.", kind: :error)
   }
+
+  // That may have made room for them.
+  remember_tried()
 }
 
-// Starts from what's in storage, since this tab may be out of date.
+// What's in storage right now, since this tab may be out of date.
+fn stored_text() -> Text { Storage.get(:local, game_key) else "" }
+fn stored_game() -> Game? { json.try_decode<Saved>(stored_text())?.game }
+
 fn change_past(change: fn(edit History)) {
   @kept.read_again()
-  game_text = Storage.get(:local, game_key) else ""
+
+  // This comes first, since the change may drop games.
+  remember_tried()
   var next = copy @past
-  next.follow(json.try_decode<Saved>(game_text)?.game)
+  next.follow(stored_game())
   change(edit next)
   if next != @past {
-    keep(next, spare: max(0, save_size - game_text.size))
+    keep(history_key, json.encode(next), @kept.is_unreadable)
     @kept.read_again()
   }
 
   @was_refused = next != @past
 }
 
-// It's only saved if that leaves `spare` bytes, which a game from before the padding still needs.
-fn keep(next: History, spare: Int) {
-  claim before Storage.set(_, key, _) { key != game_key }
+fn remember_tried() {
+  @remembered.read_again()
+  @noted = @tried
+  if stored_game() is some(played) { @noted.note(played) }
+  if @noted != @remembered.value {
+    keep(tried_key, json.encode(@noted), @remembered.is_unreadable)
+    @remembered.read_again()
+  }
+}
 
-  if @kept.is_unreadable {
-    _ = Storage.set(:local, "{history_key}.unread", Storage.get(:local, history_key))
+// It's only saved if that leaves the room that a game from before the padding still needs.
+fn keep(key: Str, text: Str, is_unreadable: Bool) {
+  proved require key == history_key or key == tried_key
+  claim before Storage.set(_, written, _) { written != game_key }
+
+  if is_unreadable {
+    _ = Storage.set(:local, "{key}.unread", Storage.get(:local, key))
   }
 
-  text = json.encode(next)
-  if Storage.set(:local, history_key, text + " ".repeat(spare)) and spare > 0 {
-    _ = Storage.set(:local, history_key, text)
+  spare = max(0, save_size - stored_text().size)
+  if Storage.set(:local, key, text + " ".repeat(spare)) and spare > 0 {
+    _ = Storage.set(:local, key, text)
   }
 }
 

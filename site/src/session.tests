@@ -99,7 +99,7 @@ test "after the first save, none needs more room than the one before it" {
   }
 
   expect sizes == sizes.sorted().reversed()
-  expect tab.stored_keys(:local) == ["tower-sway", "tower-sway-history"]
+  expect tab.stored_keys(:local) == ["tower-sway", "tower-sway-history", "tower-sway-tried"]
 }
 
 test "every game's save is the same size, and reads back" (seed: Int, length: u8, towers: u8) {
