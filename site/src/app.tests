@@ -1,14 +1,15 @@
 import sim { always }
 import test_tabs { becomes_true, css, open_tab, role, wait }
 import ./helpers {
-  known_game, lock_first_tower, open_game, played_by, save_text, saved_game, weights_are_still,
+  click, known_game, lock_first_tower, open_game, played_by, save_text, saved_game,
+  weights_are_still,
 }
 
 with test_tabs
 
 test "Start leads to the first of ten towers" {
   tab = open_tab("/")
-  tab.click("Start")
+  click(tab, "Start")
   expect tab.is_visible("Tower 1 of 10") and tab.is_visible("Feel its rhythm")
 }
 
@@ -21,32 +22,32 @@ test "no weight swings in the towers on the first screen" {
 
 test "a whole game, from Start to the chart and on to new towers" {
   tab = open_tab("/")
-  tab.click("Start")
+  click(tab, "Start")
   var names = List<Text>(), notes = Set<Text>(), total = 0
   for number in 1..=10 {
     expect tab.is_visible("Tower {number} of 10")
     names.extend(tab.texts(css("h2")))
     notes.add(tab.texts(css("aside"))[0])
-    tab.click("I’ve got it")
+    click(tab, "I’ve got it")
     tab.type("Cable length", "40")
-    tab.click("Lock the cable")
-    tab.click("Skip to the result")
+    click(tab, "Lock the cable")
+    click(tab, "Skip to the result")
     total += tab.texts(css(".points strong"))[0].to_int() else panic("there are no points")
-    tab.click(if number < 10 { "Next tower" } else { "See your chart" })
+    click(tab, if number < 10 { "Next tower" } else { "See your chart" })
   }
 
   expect tab.texts(css("tbody td:nth-child(2)")) == names and notes.size == 10
   expect tab.texts(css(".total strong")) == ["{total}"]
   expect tab.texts(css("h2")) == ["Slow towers need longer cables"]
-  tab.click("Play ten new towers")
+  click(tab, "Play ten new towers")
   expect tab.is_visible("Tower 1 of 10") and tab.texts(css(".score")) == ["0 points"]
 }
 
 test "the header counts a tower once its result has been seen, and keeps it after a reload" {
   tab = lock_first_tower(70)
   expect tab.texts(css(".score")) == ["0 points"]
-  tab.click("Skip to the result")
-  tab.click("Next tower")
+  click(tab, "Skip to the result")
+  click(tab, "Next tower")
   tab.reload()
   expect tab.texts(css(".score")) == ["36 points"]
   expect tab.attribute(css(".progress li div"), "style")?.contains("36%") == true
@@ -55,12 +56,12 @@ test "the header counts a tower once its result has been seen, and keeps it afte
 
 test "starting over asks first" {
   tab = open_game(played_by(_ => 4.0, towers: 3))
-  tab.click("Start over")
-  tab.click("Keep playing")
+  click(tab, "Start over")
+  click(tab, "Keep playing")
   expect tab.is_visible("Tower 4 of 10")
-  tab.click("Start over")
-  tab.click("Yes, start over")
-  tab.click("Start")
+  click(tab, "Start over")
+  click(tab, "Yes, start over")
+  click(tab, "Start")
   expect tab.is_visible("Tower 1 of 10")
 }
 
@@ -68,16 +69,16 @@ test "starting again always brings new towers, after a reload or from the chart 
   tab = open_tab("/")
   var games = List<Game>()
   for round in 0..4 {
-    tab.click("Start")
+    click(tab, "Start")
     games.push(saved_game(tab))
-    tab.click("Start over")
-    tab.click("Yes, start over")
+    click(tab, "Start over")
+    click(tab, "Yes, start over")
     if round % 2 == 1 { tab.reload() }
   }
 
   for _ in 0..2 {
     tab.store(:local, "tower-sway", save_text(played_by(_ => 4.0)))
-    tab.click("Play ten new towers")
+    click(tab, "Play ten new towers")
     games.push(saved_game(tab))
   }
 
@@ -89,19 +90,19 @@ test "a damaged save leads to the first screen" {
   tab = open_game(played_by(_ => 4.0, towers: 3))
   tab.store(:local, "tower-sway", `{"game":{"towers":[],"cables":[40],"at":0}}`)
   tab.reload()
-  tab.click("Start")
+  click(tab, "Start")
   expect tab.is_visible("Tower 1 of 10")
 }
 
 test "the game can be played when nothing can be saved" {
   tab = open_tab("/")
   tab.set_storage_full(true)
-  tab.click("Start")
-  tab.click("I’ve got it")
-  tab.click("Longer")
-  tab.click("Lock the cable")
-  tab.click("Skip to the result")
-  tab.click("Next tower")
+  click(tab, "Start")
+  click(tab, "I’ve got it")
+  click(tab, "Longer")
+  click(tab, "Lock the cable")
+  click(tab, "Skip to the result")
+  click(tab, "Next tower")
   expect tab.is_visible("Tower 2 of 10")
 }
 
@@ -115,7 +116,7 @@ test "every screen fits a small phone" {
 
   tab = lock_first_tower(140)
   tab.resize(340, 640)
-  tab.click("Skip to the result")
+  click(tab, "Skip to the result")
   expect not tab.overflows_horizontally(css("html"))
 }
 
@@ -133,9 +134,9 @@ test "when a watch or a storm runs out, no button that appears takes a press at 
   is_storm = each(false, true)
   button = css(each(".panel footer button:first-child", ".panel footer button:last-child"))
   tab = open_game(known_game())
-  tab.click("I’ve got it")
-  tab.click("Longer")
-  tab.click(if is_storm { "Lock the cable" } else { "Watch again" })
+  click(tab, "I’ve got it")
+  click(tab, "Longer")
+  click(tab, if is_storm { "Lock the cable" } else { "Watch again" })
   expect becomes_true(20s, () => tab.count(css(".panel footer button")) == 2)
   heading = tab.texts(css(".panel h3"))
   for _ in 0..3 {
@@ -151,8 +152,8 @@ test "when a watch or a storm runs out, no button that appears takes a press at 
 
 test "the keyboard can find out what the header's button does, and what an earlier tower earned" {
   tab = lock_first_tower(70)
-  tab.click("Skip to the result")
-  tab.click("Next tower")
+  click(tab, "Skip to the result")
+  click(tab, "Next tower")
   for tip in ["Start over", "Tower 1: 36 points"] {
     tab.press("shift+tab")
     expect becomes_true(1s, () => tab.texts(role(:tooltip)) == [tip])
@@ -167,7 +168,7 @@ test "no screen has a tip that only a mouse can bring up" {
   mouse_only = css(`[title], [data-tip]:not(button):not([tabindex="0"])`)
   expect tab.count(mouse_only) == 0
   if towers < 10 {
-    tab.click(if is_locked { "Skip to the result" } else { "I’ve got it" })
+    click(tab, if is_locked { "Skip to the result" } else { "I’ve got it" })
   }
 
   expect tab.count(mouse_only) == 0

@@ -1,6 +1,6 @@
 import test_tabs { BrowserTab, css, open_tab }
 import ./helpers {
-  best_cables, finish, known_game, learner, open_game, open_save, played_with, save_text,
+  best_cables, click, finish, known_game, learner, open_game, open_save, played_with, save_text,
   saved_game,
 }
 
@@ -17,7 +17,7 @@ fn path_of(whole: Str) -> Text {
 // Presses the button in this part of the page, and gives the link.
 fn challenge_from(tab: BrowserTab, part: Str = "main") -> Text {
   tab.set_clipboard("")
-  tab.click(css("{part} button", text: "Challenge a friend"))
+  click(tab, css("{part} button", text: "Challenge a friend"))
   expect tab.texts(css("{part} .challenge p")) == [copied]
   path_of(tab.copied() else panic("nothing was copied"))
 }
@@ -26,17 +26,17 @@ fn start_from(path: Str, friend: Str) -> BrowserTab {
   tab = open_tab(path, browser: friend)
   tab.set_frame_rate(2)
   expect tab.is_visible("A friend sent you these towers.")
-  tab.click("Start")
+  click(tab, "Start")
   tab
 }
 
 fn play(tab: BrowserTab, cables: [Int]) {
   for index, cable in cables {
-    tab.click("I’ve got it")
+    click(tab, "I’ve got it")
     tab.type("Cable length", "{cable}")
-    tab.click("Lock the cable")
-    tab.click("Skip to the result")
-    tab.click(if index < 9 { "Next tower" } else { "See your chart" })
+    click(tab, "Lock the cable")
+    click(tab, "Skip to the result")
+    click(tab, if index < 9 { "Next tower" } else { "See your chart" })
   }
 }
 
@@ -44,7 +44,7 @@ test "friends play the sender's towers, earn the same for the same cables, and p
   set_time_limit(120s)
   sender = open_tab("/?from=chat")
   sender.set_frame_rate(2)
-  sender.click("Start")
+  click(sender, "Start")
   first_tower = sender.texts(css(".tower-heading > *"))
   play(sender, learner)
   sent = challenge_from(sender)
@@ -56,7 +56,7 @@ test "friends play the sender's towers, earn the same for the same cables, and p
   play(copier, learner)
   expect copier.texts(css("tbody tr, .total, h2")) == sender.texts(css("tbody tr, .total, h2"))
   expect saved_game(copier) == saved_game(sender) and challenge_from(copier) == sent
-  copier.click("Notebook")
+  click(copier, "Notebook")
   (total, verdict) = (sender.texts(css(".total strong"))[0], sender.texts(css("h2"))[0])
   expect copier.texts(css(".past-games tbody tr")) == ["Game 1 Highest {total} {verdict}"]
 
@@ -73,10 +73,10 @@ test "a past game's link gives its own towers, and the closing screen's gives th
   finish(tab, best_cables, seed: 8)
   expect not tab.is_visible(copied)
   tab.reload()
-  tab.click("Notebook")
-  tab.click("Game 1")
+  click(tab, "Notebook")
+  click(tab, "Game 1")
   expect saved_game(start_from(challenge_from(tab, part: "dialog"), "first")) == known_game()
-  tab.click("Close")
+  click(tab, "Close")
   expect saved_game(start_from(challenge_from(tab), "second")) == Game(8)
 }
 
@@ -126,7 +126,7 @@ test "if the browser won't copy, the link is shown, and fits a phone" with Copie
 
 test "a game that was saved before there were links closes and is kept, without the button" {
   tab = open_save(save_text(played_with(learner)).replace(`,"seed":7`, ""))
-  tab.click("Notebook")
-  tab.click("Game 1")
+  click(tab, "Notebook")
+  click(tab, "Game 1")
   expect tab.count(css(".report")) == 2 and tab.count(css(".challenge")) == 0
 }

@@ -1,6 +1,6 @@
 // What the page tests share.
 import json
-import test_tabs { BrowserTab, css, open_blank_tab }
+import test_tabs { BrowserTab, css, open_blank_tab, wait }
 import ./game { Game }
 import ./history { History }
 
@@ -16,6 +16,15 @@ pub fn open_save(text: Str, browser: Str = "tab") -> BrowserTab {
   tab.visit("/")
   tab.set_frame_rate(10)
   tab
+}
+
+// Long enough that the next press isn't the second half of a double one.
+pub fn pause() { wait(350ms) }
+
+// Clicks as a player does who has had time to see the screen.
+pub fn click(tab: BrowserTab, target: Str) {
+  pause()
+  tab.click(target)
 }
 
 pub fn number_in(tab: BrowserTab, selector: Str, attribute: Str) -> F64 {
@@ -39,9 +48,9 @@ pub fn weights_are_still(tab: BrowserTab) -> Bool {
 // Opens the known game's first tower, and locks this many tenths of a meter.
 pub fn lock_first_tower(cable: Int) -> BrowserTab {
   tab = open_game(known_game())
-  tab.click("I’ve got it")
+  click(tab, "I’ve got it")
   tab.type("Cable length", "{cable}")
-  tab.click("Lock the cable")
+  click(tab, "Lock the cable")
   tab
 }
 
@@ -83,8 +92,8 @@ pub fn nearly_finished(cables: [Int], seed: Int = 7) -> Game {
 // Saves a nearly finished game as another tab would, and finishes it in this one.
 pub fn finish(tab: BrowserTab, cables: [Int], seed: Int = 7) {
   tab.store(:local, "tower-sway", save_text(nearly_finished(cables, seed: seed)))
-  tab.click("Skip to the result")
-  tab.click("See your chart")
+  click(tab, "Skip to the result")
+  click(tab, "See your chart")
 }
 
 // Saves these as the past games, as another tab would.

@@ -1,5 +1,5 @@
 import test_tabs { BrowserTab, css, open_tab, wait }
-import ./helpers { open_game, played_by }
+import ./helpers { click, open_game, played_by }
 
 with test_tabs
 
@@ -12,7 +12,7 @@ test "on a small phone held sideways, the top of the tower is in view while it's
   tab = open_tab("/")
   tab.set_frame_rate(2)
   tab.resize(640, 320)
-  tab.click("Start")
+  click(tab, "Start")
   wait(1s)
   expect is_in_view(tab, 320, ".roof")
 }
@@ -42,7 +42,7 @@ test "in a window of any shape, each screen opens on what the player is there to
     ("See your chart", ".chart figcaption"),
     ("Play ten new towers", towers),
   ] {
-    tab.click(label)
+    click(tab, label)
     wait(600ms)
     if not is_in_view(tab, height, selector) { hidden_after.push(label) }
   }

@@ -1,7 +1,7 @@
 import test_tabs { BrowserTab, css, open_tab }
 import ./game { Game }
 import ./helpers {
-  finish, known_game, learner, open_game, played_with, save_text, saved_game, saved_history,
+  click, finish, known_game, learner, open_game, played_with, save_text, saved_game, saved_history,
 }
 
 with test_tabs
@@ -23,19 +23,19 @@ test "a friend's link starts an ordinary game on its towers, which a reload goes
   expect tab.is_visible(greeting) and tab.stored_keys(:local) == []
   tab.press("enter")
   expect saved_game(tab) == known_game() and tab.address() == "/?from=chat"
-  for label in ["I’ve got it", "Longer", "Lock the cable"] { tab.click(label) }
+  for label in ["I’ve got it", "Longer", "Lock the cable"] { click(tab, label) }
   tab.reload()
   expect tab.is_visible("Skip to the result") and not tab.is_visible(greeting)
 }
 
 test "after a friend's game, starting again brings new towers" {
   tab = open_tab(sent)
-  tab.click("Start")
+  click(tab, "Start")
   if each(false, true) {
     finish(tab, learner)
-    tab.click("Play ten new towers")
+    click(tab, "Play ten new towers")
   } else {
-    for label in ["Start over", "Yes, start over", "Start"] { tab.click(label) }
+    for label in ["Start over", "Yes, start over", "Start"] { click(tab, label) }
   }
 
   expect tab.is_visible("Tower 1 of 10") and saved_game(tab).towers != known_game().towers
@@ -44,11 +44,11 @@ test "after a friend's game, starting again brings new towers" {
 test "a link only takes the place of a game in play after a yes" {
   tab = open_link_over(own_game())
   expect tab.is_visible(greeting) and tab.is_visible("You’re on tower 4 of another game.")
-  tab.click("Start")
-  tab.click("Keep my game")
+  click(tab, "Start")
+  click(tab, "Keep my game")
   expect saved_game(tab) == own_game()
-  tab.click("Start")
-  tab.click("Yes, give it up")
+  click(tab, "Start")
+  click(tab, "Yes, give it up")
   expect tab.is_visible("Tower 1 of 10") and tab.texts(css(".score")) == ["0 points"]
   expect saved_game(tab) == known_game() and saved_history(tab).games == []
 }
@@ -56,7 +56,7 @@ test "a link only takes the place of a game in play after a yes" {
 test "a player can go back to their own game from a link that's pasted over it" {
   tab = open_game(own_game())
   tab.visit(sent)
-  tab.click("Back to my game")
+  click(tab, "Back to my game")
   tab.reload()
   expect tab.is_visible("Tower 4 of 10") and saved_game(tab) == own_game()
 }
@@ -66,14 +66,14 @@ test "opening a link again in mid-game reopens no tower" {
   played.lock(3, 21)
   tab = open_link_over(played)
   expect tab.texts(css("main button")) == ["Keep playing"]
-  tab.click("Keep playing")
+  click(tab, "Keep playing")
   expect tab.has_text(css(".panel"), "locked at 2.1 m") and saved_game(tab) == played
 }
 
 test "a link follows a finished game without asking, and both are kept" {
   earlier = played_with(learner, seed: 8)
   tab = open_link_over(earlier)
-  tab.click("Start")
+  click(tab, "Start")
   expect saved_game(tab) == known_game()
   finish(tab, learner)
   expect saved_history(tab).games == [earlier, played_with(learner)]
@@ -82,17 +82,17 @@ test "a link follows a finished game without asking, and both are kept" {
 test "a link doesn't take the place of a game that the player wasn't asked about" {
   (is_asked, is_heard) = each((false, false), (true, false), (true, true))
   tab = if is_asked { open_link_over(Game(9)) } else { open_tab(sent) }
-  if is_asked { tab.click("Start") }
+  if is_asked { click(tab, "Start") }
   tab.store(:local, "tower-sway", save_text(own_game()), is_heard: is_heard)
-  tab.click(if is_asked { "Yes, give it up" } else { "Start" })
+  click(tab, if is_asked { "Yes, give it up" } else { "Start" })
   expect saved_game(tab) == own_game() and tab.is_visible("You’re on tower 4 of another game.")
 }
 
 test "two tabs that open one link share one game" {
   (tab, other) = (open_link_over(own_game()), open_tab(sent))
-  for shown in [tab, other] { shown.click("Start") }
-  for label in ["Yes, give it up", "I’ve got it", "Longer", "Lock the cable"] { tab.click(label) }
-  other.click("Yes, give it up")
+  for shown in [tab, other] { click(shown, "Start") }
+  for label in ["Yes, give it up", "I’ve got it", "Longer", "Lock the cable"] { click(tab, label) }
+  click(other, "Yes, give it up")
   expect other.is_visible("Skip to the result") and saved_game(other).cables.size == 1
 }
 
@@ -100,13 +100,13 @@ test "a friend's towers can be played when nothing can be saved" {
   is_in_play = each(false, true)
   tab = if is_in_play { open_link_over(own_game()) } else { open_tab(sent) }
   tab.set_storage_full(true)
-  tab.click("Start")
-  if is_in_play { tab.click("Yes, give it up") }
+  click(tab, "Start")
+  if is_in_play { click(tab, "Yes, give it up") }
   expect tab.is_visible("Tower 1 of 10") and tab.is_visible("The Needle")
 }
 
 test "a link from an address with a stray slash or backslash still starts" {
   tab = open_tab(each("/.//#towers=7x17", `/?from=a\b#towers=7x17`))
-  tab.click("Start")
+  click(tab, "Start")
   expect tab.is_visible("Tower 1 of 10") and saved_game(tab) == known_game()
 }

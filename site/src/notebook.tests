@@ -1,7 +1,7 @@
 import test_tabs { BrowserTab, css, open_tab, wait }
 import ./helpers {
-  best_cables, known_game, learner, lock_first_tower, moved_by, number_in, open_game, played_with,
-  weights_are_still,
+  best_cables, click, known_game, learner, lock_first_tower, moved_by, number_in, open_game,
+  played_with, weights_are_still,
 }
 
 with test_tabs
@@ -10,16 +10,16 @@ fn rows_of(tab: BrowserTab, part: Str) -> List<Text> { tab.texts(css("{part} tbo
 
 test "this game has the towers left behind, and the cable is still paid out afterward" {
   tab = lock_first_tower(19)
-  tab.click("Skip to the result")
+  click(tab, "Skip to the result")
   expect tab.has_text(css(".verdict"), "cut the sway by 24%")
   expect tab.texts(css(".points strong")) == ["33"]
-  tab.click("Next tower")
+  click(tab, "Next tower")
   for step in ["I’ve got it", "Lock the cable", "Skip to the result"] {
-    tab.click(step)
+    click(tab, step)
     if step == "I’ve got it" { tab.type("Cable length", "55") }
   }
 
-  tab.click("Notebook")
+  click(tab, "Notebook")
   expect tab.texts(css(".this-game thead th"))
     == ["#", "Tower", "Sway", "Yours", "Best", "Sway cut", "Points"]
   expect rows_of(tab, ".this-game") == ["1 The Needle 3.8 s 1.9 m 3.6 m 24% 33"]
@@ -27,32 +27,32 @@ test "this game has the towers left behind, and the cable is still paid out afte
   // The chart has 44 units to the meter, and 56 to the second up from 448.
   expect tab.attribute(css(".answer"), "transform") == "translate(83.6 235.2)"
   expect tab.count(css(`.miss[x1="83.6"][x2="158.4"][y1="235.2"]`)) == 1
-  tab.click("Close")
+  click(tab, "Close")
 
-  tab.click("Next tower")
-  tab.click("I’ve got it")
+  click(tab, "Next tower")
+  click(tab, "I’ve got it")
   tab.type("Cable length", "30")
-  tab.click("Notebook")
+  click(tab, "Notebook")
   expect rows_of(tab, ".this-game")[1..] == ["2 The Zeppelin 4.7 s 5.5 m 5.5 m 71% 100"]
   expect tab.count(css(".answer")) == 2 and tab.count(css("dialog polyline")) == 0
   tab.press("escape")
   expect tab.count(css("dialog")) == 0 and tab.texts(css(".length")) == ["3.0 m"]
-  tab.click("Lock the cable")
+  click(tab, "Lock the cable")
   expect tab.has_text(css(".panel"), "locked at 3.0 m")
 }
 
 test "this game says so when it's empty" {
   tab = open_tab("/")
-  tab.click("Notebook")
+  click(tab, "Notebook")
   expect tab.texts(css(".this-game > *")) == ["This game", "No game is in play."]
 
   locked = lock_first_tower(19)
-  locked.click("Notebook")
+  click(locked, "Notebook")
   expect locked.has_text(css(".this-game"), "No towers yet.")
   expect locked.count(css(".this-game :is(table, .answer)")) == 0
 
   finished = open_game(played_with(learner))
-  finished.click("Notebook")
+  click(finished, "Notebook")
   expect finished.texts(css(".this-game > *")) == ["This game", "No game is in play."]
 }
 
@@ -62,7 +62,7 @@ test "a watch waits while the notebook is open" {
   tab.click("Notebook")
   (watched, lean) = (number_in(tab, "progress", "value"), moved_by(tab, ".roof"))
   wait(1m)
-  tab.click("Close")
+  click(tab, "Close")
   expect number_in(tab, "progress", "value") == watched and moved_by(tab, ".roof") == lean
   wait(10500ms)
   expect tab.is_visible("Feel its rhythm")
@@ -88,7 +88,7 @@ test "a storm waits while the notebook is open" {
 
 test "the keyboard opens and closes the notebook, and its keys don't reach the winch" {
   tab = open_game(played_with(learner[..2]))
-  tab.click("I’ve got it")
+  click(tab, "I’ve got it")
   tab.type("Cable length", "30")
   tab.press_in("Notebook", "enter")
   expect tab.is_focused("Close")

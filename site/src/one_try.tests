@@ -2,7 +2,7 @@ import random
 import test_tabs { BrowserTab, css, open_tab }
 import ./game { Game }
 import ./helpers {
-  best_cables, finish, known_game, learner, open_game, played_with, save_text, saved_game,
+  best_cables, click, finish, known_game, learner, open_game, played_with, save_text, saved_game,
   saved_history, store_past,
 }
 
@@ -13,13 +13,13 @@ const link_b = "/#towers=8x18"
 const refusal = "These towers have already been played in this browser."
 
 fn click_each(tab: BrowserTab, labels: Str) {
-  for label in labels.split('|') { tab.click(label) }
+  for label in labels.split('|') { click(tab, label) }
 }
 
 fn lock(tab: BrowserTab, cable: Int) {
-  tab.click("I’ve got it")
+  click(tab, "I’ve got it")
   tab.type("Cable length", "{cable}")
-  tab.click("Lock the cable")
+  click(tab, "Lock the cable")
 }
 
 fn is_refused(tab: BrowserTab, sent: Str) -> Bool {
@@ -31,9 +31,9 @@ test "a link can be started again until a cable is locked, and then only in anot
   (tab, waiting) = (open_tab(link_a), open_tab(link_a))
   click_each(tab, "Start|Start over|Yes, start over")
   tab.visit(link_a)
-  tab.click("Start")
+  click(tab, "Start")
   lock(tab, 19)
-  tab.click("Skip to the result")
+  click(tab, "Skip to the result")
   expect tab.texts(css(".points strong")) == ["33"]
   click_each(tab, "Start over|Yes, start over")
   expect is_refused(tab, link_a)
@@ -42,29 +42,29 @@ test "a link can be started again until a cable is locked, and then only in anot
     expect shown.is_visible(refusal) and shown.texts(css("main button")) == ["Play ten new towers"]
   }
 
-  tab.click("Play ten new towers")
+  click(tab, "Play ten new towers")
   expect tab.is_visible("Tower 1 of 10") and tab.address() == "/"
   expect saved_game(tab).towers != known_game().towers
 
   other = open_tab(link_a, browser: "other")
-  other.click("Start")
+  click(other, "Start")
   expect saved_game(other) == known_game()
 }
 
 test "a finished game's link loses nothing, and stays refused once the game is forgotten" {
   tab = open_tab(link_a)
-  tab.click("Start")
+  click(tab, "Start")
   finish(tab, best_cables)
   expect is_refused(tab, link_a)
-  tab.click("Notebook")
+  click(tab, "Notebook")
   expect tab.texts(css(".past-games tbody tr")) == ["Game 1 Highest 1000 You feel the square root"]
-  tab.click("Close")
+  click(tab, "Close")
 
   tab.visit(link_b)
-  tab.click("Start")
+  click(tab, "Start")
   lock(tab, 30)
   expect is_refused(tab, link_a) and tab.texts(css("main button")) == ["Back to my game"]
-  tab.click("Back to my game")
+  click(tab, "Back to my game")
   expect tab.is_visible("Harbor Blade") and tab.has_text(css(".panel"), "locked at 3.0 m")
 
   click_each(tab, "Notebook|Forget past games|Yes, forget them|Close")
@@ -77,9 +77,9 @@ test "a finished game's link loses nothing, and stays refused once the game is f
 test "the sender's own link is refused, even once its game has dropped out of the notebook" {
   set_time_limit(120s)
   tab = open_tab("/")
-  tab.click("Start")
+  click(tab, "Start")
   finish(tab, learner, seed: saved_game(tab).seed else panic("there's no seed"))
-  tab.click("Challenge a friend")
+  click(tab, "Challenge a friend")
   sent = "/#{tab.copied()?.cut('#').1 else panic("nothing was copied")}"
   expect is_refused(tab, sent)
   tab.visit("/")
@@ -129,19 +129,19 @@ test "a tab that missed the try neither starts the link nor gives up a game for 
   is_in_play = each(false, true)
   if is_in_play { late.store(:local, "tower-sway", save_text(Game(8))) }
   copy_unheard(tab, late, ["tower-sway-tried"])
-  late.click("Start")
-  if is_in_play { late.click("Yes, give it up") }
+  click(late, "Start")
+  if is_in_play { click(late, "Yes, give it up") }
   expect late.is_visible(refusal) and late.is_visible("Back to my game") == is_in_play
 }
 
 test "with no room to remember a game, play goes on, and it's remembered once there is" {
   tab = open_tab(link_a)
   tab.set_storage_full(true)
-  tab.click("Start")
+  click(tab, "Start")
   lock(tab, 19)
   click_each(tab, "Start over|Yes, start over")
   tab.set_storage_full(false)
-  tab.click("Start")
+  click(tab, "Start")
   tab.reload()
   expect is_refused(tab, link_a)
 }
@@ -161,7 +161,7 @@ test "new towers are drawn again if the lot falls on ones that have been tried" 
   is_tried = each(false, true)
   tab = open_tab("/")
   if is_tried { store_past(tab, [played_with(learner, seed: first_draw)]) }
-  tab.click("Start")
+  click(tab, "Start")
   expect (saved_game(tab).seed != first_draw) == is_tried
 }
 
@@ -169,7 +169,7 @@ type Deed = open_link | play | give_up | finish | forget | reload
 
 fn click_if_shown(tab: BrowserTab, labels: Str) {
   for label in labels.split('|') {
-    if tab.is_visible(label) { tab.click(label) }
+    if tab.is_visible(label) { click(tab, label) }
   }
 }
 

@@ -1,8 +1,8 @@
 import random
 import test_tabs { BrowserTab, css, open_tab }
 import ./helpers {
-  best_cables, finish, learner, nearly_finished, open_game, open_save, played_with, save_text,
-  saved_game, store_past,
+  best_cables, click, finish, learner, nearly_finished, open_game, open_save, played_with,
+  save_text, saved_game, store_past,
 }
 
 with test_tabs
@@ -11,15 +11,15 @@ const learners_line = "Game 1 Highest 733 You caught on at tower 6"
 
 // Opens the notebook, reads its past games and closes it.
 fn listed(tab: BrowserTab) -> List<Text> {
-  tab.click("Notebook")
+  click(tab, "Notebook")
   lines = tab.texts(css(".past-games tbody tr"))
   expect tab.has_text(css(".past-games"), "No past games yet.") == lines.is_empty()
-  tab.click("Close")
+  click(tab, "Close")
   lines
 }
 
 fn forget(tab: BrowserTab) {
-  for label in ["Notebook", "Forget past games", "Yes, forget them", "Close"] { tab.click(label) }
+  for label in ["Notebook", "Forget past games", "Yes, forget them", "Close"] { click(tab, label) }
 }
 
 // The words of a closing screen, and where its dots and its trend are.
@@ -38,27 +38,27 @@ test "a game that two tabs finish is listed once, and opens as it was after a st
   set_time_limit(120s)
   tab = open_game(nearly_finished(learner))
   other = open_tab("/")
-  for shown in [tab, other] { shown.click("Skip to the result") }
+  for shown in [tab, other] { click(shown, "Skip to the result") }
   expect listed(tab) == []
-  tab.click("See your chart")
+  click(tab, "See your chart")
   closing = report_in(tab, "main")
   expect listed(other) == [learners_line]
   for shown in [tab, other] { shown.reload() }
   expect listed(tab) == [learners_line]
   other.close()
 
-  tab.click("Play ten new towers")
+  click(tab, "Play ten new towers")
   for _ in 1..=3 {
     for label in "I’ve got it|Longer|Lock the cable|Skip to the result|Next tower".split('|') {
-      tab.click(label)
+      click(tab, label)
     }
   }
 
-  tab.click("Start over")
-  tab.click("Yes, start over")
+  click(tab, "Start over")
+  click(tab, "Yes, start over")
   expect listed(tab) == [learners_line]
-  tab.click("Notebook")
-  tab.click("Game 1")
+  click(tab, "Notebook")
+  click(tab, "Game 1")
   expect report_in(tab, "dialog") == closing
   expect tab.texts(css("dialog > header > *")) == ["Back", "Game 1", "Close"]
   expect not tab.has_text(css("dialog"), "Play ten new towers")
@@ -83,20 +83,20 @@ test "the latest twenty are listed, with the earliest of the highest marked, unt
   expect listed(tab) == expected
 
   // A past game opens over the closing screen of another.
-  tab.click("Notebook")
-  tab.click("Game 9")
+  click(tab, "Notebook")
+  click(tab, "Game 9")
   expect tab.texts(css("dialog .total p")) == ["1000 of 1000 points"]
   expect tab.count(css("#chart-key, #verdict, #answer-1")) == 3
-  tab.click("Back")
+  click(tab, "Back")
 
-  tab.click("Forget past games")
-  tab.click("Keep them")
-  tab.click("Close")
+  click(tab, "Forget past games")
+  click(tab, "Keep them")
+  click(tab, "Close")
   expect listed(tab) == expected
   forget(tab)
   tab.reload()
   expect listed(tab) == [] and tab.is_visible("Play ten new towers")
-  tab.click("Play ten new towers")
+  click(tab, "Play ten new towers")
   finish(tab, learner)
   expect listed(tab) == [learners_line]
 }
@@ -105,7 +105,7 @@ test "a game that was finished before there was a notebook becomes game 1" {
   tab = open_save(save_text(played_with(best_cables)).pad_end(4000))
   tab.reload()
   tab.reload()
-  tab.click("Play ten new towers")
+  click(tab, "Play ten new towers")
   expect listed(tab) == ["Game 1 Highest 1000 You feel the square root"]
 }
 
@@ -130,8 +130,8 @@ test "the keyboard opens a past game, and comes back to its line" {
 test "the list comes back if another tab takes away the game that's being looked at" {
   tab = open_tab("/")
   store_past(tab, [played_with(learner)])
-  tab.click("Notebook")
-  tab.click("Game 1")
+  click(tab, "Notebook")
+  click(tab, "Game 1")
   store_past(tab, [played_with(best_cables)])
   expect tab.texts(css("tbody tr")) == ["Game 1 Highest 1000 You feel the square root"]
 }
@@ -161,10 +161,10 @@ test "on a phone, a game from the foot of the list opens on its chart, and nothi
 test "Escape declines to forget, and forgetting leaves the game in play and its cable alone" {
   tab = open_game(played_with(learner[..3]))
   store_past(tab, [played_with(learner)])
-  tab.click("I’ve got it")
+  click(tab, "I’ve got it")
   tab.type("Cable length", "30")
   before = tab.stored(:local, "tower-sway")
-  tab.click("Notebook")
+  click(tab, "Notebook")
   tab.press_in("Forget past games", "enter")
   tab.press("escape")
   expect tab.is_visible("Game 1") and tab.is_focused("Forget past games")
@@ -180,10 +180,10 @@ test "a yes to forgetting doesn't take a game that another tab finished meanwhil
   tab = open_tab("/")
   finish(tab, best_cables)
   other = open_tab("/")
-  tab.click("Notebook")
-  tab.click("Forget past games")
+  click(tab, "Notebook")
+  click(tab, "Forget past games")
   finish(other, learner)
-  tab.click("Yes, forget them")
+  click(tab, "Yes, forget them")
   tab.reload()
   for shown in [tab, other] { expect listed(shown) == [learners_line] }
 }
@@ -195,13 +195,13 @@ test "a tab that's out of date doesn't bring a forgotten game back" {
 
   late = open_save(save_text(nearly_finished(best_cables)), browser: "late")
   store_past(late, [played_with(learner)])
-  late.click("Skip to the result")
+  click(late, "Skip to the result")
   for key in tab.stored_keys(:local) {
     late.store(:local, key, tab.stored(:local, key), is_heard: false)
   }
 
-  late.click("See your chart")
-  late.click("Play ten new towers")
+  click(late, "See your chart")
+  click(late, "Play ten new towers")
   expect listed(late) == []
 }
 
@@ -215,13 +215,13 @@ test "a game that there was no room for isn't listed, and is forgotten with the 
   // While the browser refuses every save, the page doesn't pretend to have forgotten.
   forget(tab)
   expect tab.is_visible("Your browser wouldn’t let the past games be forgotten.")
-  tab.click("Notebook")
+  click(tab, "Notebook")
   expect tab.texts(css(".past-games tbody tr")) == [learners_line]
   expect tab.has_text(css(".past-games"), "There was no room here")
 
   tab.set_storage_full(false)
-  tab.click("Forget past games")
-  tab.click("Yes, forget them")
+  click(tab, "Forget past games")
+  click(tab, "Yes, forget them")
   expect not tab.has_text(css(".past-games"), "There was no room here")
   tab.reload()
   expect listed(tab) == [] and saved_game(tab) == played_with(best_cables)
@@ -245,10 +245,10 @@ test "whatever two tabs do, both list the games that a plain list would have" {
       }
       :give_up => {
         tab.store(:local, "tower-sway", save_text(nearly_finished(learner)))
-        tab.click("Start over")
-        tab.click("Yes, start over")
+        click(tab, "Start over")
+        click(tab, "Yes, start over")
       }
-      :play_again => if tab.count(css(".report")) == 1 { tab.click("Play ten new towers") }
+      :play_again => if tab.count(css(".report")) == 1 { click(tab, "Play ten new towers") }
       :reload => tab.reload()
       :forget => if not model.is_empty() {
         forget(tab)
@@ -264,7 +264,7 @@ test "a tab that's still on an earlier game's chart doesn't say that it was left
   tab = open_tab("/")
   finish(tab, learner)
   tab.store(:local, "tower-sway", save_text(played_with([], seed: 8)), is_heard: false)
-  tab.click("Notebook")
+  click(tab, "Notebook")
   expect tab.texts(css(".past-games tbody tr")) == [learners_line]
   expect not tab.has_text(css(".past-games"), "There was no room here")
 }
@@ -273,12 +273,12 @@ test "a yes to forgetting doesn't take a game finished meanwhile that's just lik
   tab = open_tab("/")
   finish(tab, best_cables)
   other = open_tab("/")
-  tab.click("Notebook")
-  tab.click("Forget past games")
+  click(tab, "Notebook")
+  click(tab, "Forget past games")
 
   // Only an earlier page would start the same towers again.
   other.store(:local, "tower-sway", save_text(played_with([])))
   finish(other, best_cables)
-  tab.click("Yes, forget them")
+  click(tab, "Yes, forget them")
   expect listed(other) == ["Game 1 Highest 1000 You feel the square root"]
 }

@@ -4,7 +4,7 @@
 import json { Json }
 import test_tabs { BrowserTab, css, open_tab, wait }
 import ./game { Game }
-import ./helpers { open_save, played_by, save_text }
+import ./helpers { open_save, pause, played_by, save_text }
 import ./tower { Tower }
 
 with test_tabs
@@ -92,9 +92,9 @@ test "while cable is paid out, the page is the same whatever the best cable and 
   }
 
   // The same comparison does see the secrets once they're out.
-  for shown in [tab, other] {
-    shown.click("Lock the cable")
-    shown.click("Skip to the result")
+  for label in ["Lock the cable", "Skip to the result"] {
+    pause()
+    for shown in [tab, other] { shown.click(label) }
   }
 
   expect differences(tab, other).any(line => line.contains("Best cable"))
@@ -116,8 +116,10 @@ test "while a tower is watched, only its lean depends on its period" {
     for shown in [tab, other] {
       shown.click("I’ve got it")
       shown.type("Cable length", "36")
-      shown.click("Watch again")
     }
+
+    pause()
+    for shown in [tab, other] { shown.click("Watch again") }
   }
 }
 

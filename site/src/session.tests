@@ -2,7 +2,7 @@
 // date.
 import test_tabs { BrowserTab, css, open_tab }
 import ./helpers {
-  best_cables, finish, known_game, learner, nearly_finished, open_game, open_save, played_by,
+  best_cables, click, finish, known_game, learner, nearly_finished, open_game, open_save, played_by,
   played_with, save_text, saved_game, saved_history,
 }
 
@@ -17,29 +17,29 @@ test "a tab that's out of date joins the game in play, and doesn't start another
   tab = if is_on_chart { open_game(played_by(_ => 4.0, seed: 8)) } else { open_tab("/") }
   in_play = played_by(_ => 4.0, towers: 3)
   save_unheard(tab, in_play)
-  tab.click(if is_on_chart { "Play ten new towers" } else { "Start" })
+  click(tab, if is_on_chart { "Play ten new towers" } else { "Start" })
   expect saved_game(tab) == in_play
   expect tab.is_visible("Tower 4 of 10")
 }
 
 test "a tab that's out of date can't lock its cable for another game's tower" {
   tab = open_game(known_game())
-  tab.click("I’ve got it")
+  click(tab, "I’ve got it")
   tab.type("Cable length", "36")
   save_unheard(tab, Game(8))
-  tab.click("Lock the cable")
+  click(tab, "Lock the cable")
   expect saved_game(tab) == Game(8)
   expect tab.is_visible("Feel its rhythm")
 }
 
 test "a tab that's out of date can't change a locked cable" {
   tab = open_game(known_game())
-  tab.click("I’ve got it")
+  click(tab, "I’ve got it")
   tab.type("Cable length", "36")
   var locked = known_game()
   locked.lock(0, 20)
   save_unheard(tab, locked)
-  tab.click("Lock the cable")
+  click(tab, "Lock the cable")
   expect saved_game(tab) == locked
   expect tab.has_text(css(".panel"), "locked at 2.0 m")
 }
@@ -53,7 +53,7 @@ fn saved_text(tab: BrowserTab) -> Text {
 // own, which a test can't measure.
 fn open_with_no_room() -> BrowserTab {
   first = open_tab("/")
-  first.click("Start")
+  click(first, "Start")
   text = saved_text(first)
   first.close()
   tab = open_save(text, browser: "full")
@@ -65,15 +65,15 @@ fn open_with_no_room() -> BrowserTab {
 }
 
 fn answer_with(tab: BrowserTab, cable: Int) {
-  tab.click("I’ve got it")
+  click(tab, "I’ve got it")
   tab.type("Cable length", "{cable}")
-  tab.click("Lock the cable")
+  click(tab, "Lock the cable")
 }
 
 test "a reload doesn't reopen a tower that was locked after storage filled up" {
   tab = open_with_no_room()
   answer_with(tab, 20)
-  tab.click("Skip to the result")
+  click(tab, "Skip to the result")
   tab.reload()
   expect tab.has_text(css(".panel"), "locked at 2.0 m")
 }
@@ -83,18 +83,18 @@ test "after the first save, none needs more room than the one before it" {
   set_time_limit(120s)
   cable = each(8, 130)
   tab = open_tab("/")
-  tab.click("Start")
+  click(tab, "Start")
   var sizes: List<Int> = [saved_text(tab).size]
   for number in 1..=10 {
     answer_with(tab, cable)
     sizes.push(saved_text(tab).size)
-    tab.click("Skip to the result")
-    tab.click(if number < 10 { "Next tower" } else { "See your chart" })
+    click(tab, "Skip to the result")
+    click(tab, if number < 10 { "Next tower" } else { "See your chart" })
     sizes.push(saved_text(tab).size)
   }
 
   for label in ["Play ten new towers", "Start over", "Yes, start over", "Start"] {
-    tab.click(label)
+    click(tab, label)
     sizes.push(saved_text(tab).size)
   }
 
@@ -116,8 +116,8 @@ test "if the browser refuses every save, the player is told and their locked cab
     answer_with(tab, 20)
     expect tab.has_text(css("body"), "couldn't be saved")
     expect tab.has_text(css(".panel"), "locked at 2.0 m")
-    tab.click("Skip to the result")
-    tab.click("Next tower")
+    click(tab, "Skip to the result")
+    click(tab, "Next tower")
     expect tab.is_visible("Tower {number + 1} of 10")
   }
 
@@ -131,9 +131,9 @@ test "a yes to starting over doesn't throw away a game that the player wasn't as
   is_heard = each(false, true)
   tab = open_game(played_by(_ => 4.0, seed: 8))
   in_play = played_by(_ => 4.0, towers: 3)
-  tab.click("Start over")
+  click(tab, "Start over")
   tab.store(:local, "tower-sway", save_text(in_play), is_heard: is_heard)
-  tab.click("Yes, start over")
+  click(tab, "Yes, start over")
   expect tab.is_visible("Tower 4 of 10")
   expect saved_game(tab) == in_play
 }
@@ -157,7 +157,7 @@ test "whatever is pressed in a tab that's out of date, the saved game stays as i
 
   tab = open_game(seen)
   save_unheard(tab, in_play)
-  for label in presses.split('|') { tab.click(label) }
+  for label in presses.split('|') { click(tab, label) }
   expect tab.is_visible("Tower {reached + 1} of 10")
   expect saved_game(tab) == in_play
 }
@@ -166,11 +166,11 @@ const no_room = "Your browser has no room to keep this game in the notebook."
 
 test "a game is kept when its chart is asked for, and not before" {
   tab = open_game(nearly_finished(learner))
-  tab.click("Skip to the result")
+  click(tab, "Skip to the result")
   tab.reload()
-  tab.click("Skip to the result")
+  click(tab, "Skip to the result")
   expect saved_history(tab).games == []
-  tab.click("See your chart")
+  click(tab, "See your chart")
   expect saved_history(tab).games == [played_with(learner)] and not tab.is_visible(no_room)
 }
 
@@ -178,16 +178,16 @@ test "a tab that's out of date doesn't keep a game again, whatever the other tab
   presses = each("", "Play ten new towers", "Start over|Yes, start over")
   first = open_game(nearly_finished(learner))
   for label in "Skip to the result|See your chart|{presses}".split('|') {
-    if label != "" { first.click(label) }
+    if label != "" { click(first, label) }
   }
 
   late = open_save(save_text(nearly_finished(learner)), browser: "late")
-  late.click("Skip to the result")
+  click(late, "Skip to the result")
   for key in first.stored_keys(:local) {
     late.store(:local, key, first.stored(:local, key), is_heard: false)
   }
 
-  late.click("See your chart")
+  click(late, "See your chart")
   expect not late.is_visible(no_room)
   late.reload()
   expect saved_history(late).games == [played_with(learner)]
@@ -197,7 +197,7 @@ test "a game that the old page finishes in another tab is kept before it's repla
   is_heard = each(false, true)
   tab = open_tab("/")
   tab.store(:local, "tower-sway", save_text(played_with(learner)), is_heard: is_heard)
-  tab.click(if is_heard { "Play ten new towers" } else { "Start" })
+  click(tab, if is_heard { "Play ten new towers" } else { "Start" })
   expect saved_history(tab).games == [played_with(learner)] and saved_game(tab).at == 0
 }
 
@@ -217,7 +217,7 @@ test "damaged past games are set aside, and the game in play goes on" {
 fn open_with_room(bytes: Int, text: Str) -> BrowserTab {
   tab = open_tab("/")
   _ = tab.bounding_box(css("main"))
-  tab.click("Start")
+  click(tab, "Start")
   tab.store(:local, "tower-sway", text)
   used = "x".size + "tower-sway".size + text.size
   tab.store(:local, "x", "x".repeat(5 * 1024 * 1024 - used - bytes))
@@ -229,12 +229,12 @@ fn open_with_room(bytes: Int, text: Str) -> BrowserTab {
 test "with no room for a past game, the page says so, and the next game's locks are still saved" {
   set_time_limit(120s)
   tab = open_with_room(1000, padded_text(Saved { game: nearly_finished(learner) }))
-  tab.click("Skip to the result")
-  tab.click("See your chart")
+  click(tab, "Skip to the result")
+  click(tab, "See your chart")
   expect tab.is_visible(no_room) and tab.is_visible("You caught on at tower 6")
   expect saved_game(tab).at == 10 and saved_history(tab).games == []
-  tab.click("Dismiss")
-  tab.click("Play ten new towers")
+  click(tab, "Dismiss")
+  click(tab, "Play ten new towers")
   answer_with(tab, 20)
   expect not tab.has_text(css("body"), "couldn't be saved")
   tab.reload()
@@ -252,8 +252,8 @@ test "a past game doesn't take the room that a save from before the padding need
   has_room = each(false, true)
   tab = open_with_room(if has_room { needed + 200 } else { needed }, text)
   expect tab.is_visible(no_room) == not has_room
-  if not has_room { tab.click("Dismiss") }
-  tab.click("Play ten new towers")
+  if not has_room { click(tab, "Dismiss") }
+  click(tab, "Play ten new towers")
   answer_with(tab, 20)
   expect saved_game(tab).cables == [20]
   expect saved_history(tab).games.size == if has_room { 1 } else { 0 }
@@ -267,21 +267,21 @@ test "a game that didn't fit is kept once there's room, and the earlier ones are
   tab.reload()
   expect tab.is_visible(no_room) and saved_history(tab).games == [played_with(best_cables)]
   tab.set_storage_full(false)
-  if each(false, true) { tab.reload() } else { tab.click("Play ten new towers") }
+  if each(false, true) { tab.reload() } else { click(tab, "Play ten new towers") }
   expect saved_history(tab).games == [played_with(best_cables), played_with(learner)]
 }
 
 test "if the browser refuses every save, a finished game is said to be left out" {
   tab = open_game(nearly_finished(learner))
   tab.set_storage_full(true)
-  tab.click("Skip to the result")
-  tab.click("See your chart")
+  click(tab, "Skip to the result")
+  click(tab, "See your chart")
   expect tab.is_visible(no_room) and tab.is_visible("You caught on at tower 6")
 
   // The browser still has it on its tenth tower, so it can be finished again.
   tab.set_storage_full(false)
   tab.reload()
-  tab.click("Skip to the result")
-  tab.click("See your chart")
+  click(tab, "Skip to the result")
+  click(tab, "See your chart")
   expect saved_history(tab).games == [played_with(learner)]
 }

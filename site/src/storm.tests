@@ -2,7 +2,9 @@
 // seconds and solved by the Runge-Kutta method.
 import sim { always }
 import test_tabs { BrowserTab, becomes_true, css, open_tab, wait }
-import ./helpers { known_game, lock_first_tower, moved_by, number_in, open_game, weights_are_still }
+import ./helpers {
+  click, known_game, lock_first_tower, moved_by, number_in, open_game, weights_are_still,
+}
 
 with test_tabs
 
@@ -87,7 +89,7 @@ test "the result gives the points, the miss and all three timings" {
   )
   tab = lock_first_tower(cable)
   expect tab.count(css(".best-weight")) == 0
-  tab.click("Skip to the result")
+  click(tab, "Skip to the result")
   expect tab.texts(css(".grade h3")) == [grade]
   expect tab.texts(css(".points strong"))[0].to_float()?.is_near(points, 0.7) == true
   expect tab.texts(css(".verdict")) == [verdict]
@@ -99,7 +101,7 @@ test "the result gives the points, the miss and all three timings" {
 test "afterward, the best pendulum keeps the tower's time and a long one falls behind" {
   tab = lock_first_tower(140)
   tab.set_frame_rate(100)
-  tab.click("Skip to the result")
+  click(tab, "Skip to the result")
   expect tab.attribute(css(".weight"), "transform") == "rotate(7.37)"
   lean = moved_by(tab, ".bare .roof")
 
@@ -114,7 +116,7 @@ test "Replay runs the same storm from the start, and gives the same result" {
   tab = lock_first_tower(20)
   wait(16s)
   first = tab.texts(css(".verdict, .mug"))
-  tab.click("Replay")
+  click(tab, "Replay")
   expect tab.texts(css(".mug strong")) == ["100%", "100%"]
   wait(16s)
   expect tab.texts(css(".verdict, .mug")) == first
@@ -123,11 +125,11 @@ test "Replay runs the same storm from the start, and gives the same result" {
 test "neither a reload nor a second tab reopens a locked answer" {
   tab = open_game(known_game())
   other = open_tab("/")
-  other.click("I’ve got it")
+  click(other, "I’ve got it")
   other.type("Cable length", "36")
-  tab.click("I’ve got it")
+  click(tab, "I’ve got it")
   tab.type("Cable length", "20")
-  tab.click("Lock the cable")
+  click(tab, "Lock the cable")
   tab.reload()
   for shown in [tab, other] {
     expect shown.has_text(css(".panel"), "locked at 2.0 m")
@@ -138,7 +140,7 @@ test "neither a reload nor a second tab reopens a locked answer" {
 test "a double click takes one step, and the next tower starts afresh" {
   tab = open_game(known_game())
   tab.resize(1280, 800)
-  tab.click("I’ve got it")
+  click(tab, "I’ve got it")
   tab.type("Cable length", "20")
   row = tab.bounding_box("Lock the cable").y
   tab.double_click("Lock the cable")
@@ -146,7 +148,7 @@ test "a double click takes one step, and the next tower starts afresh" {
   tab.double_click("Skip to the result")
   tab.double_click("Next tower")
   expect tab.is_visible("Tower 2 of 10") and tab.is_visible("Feel its rhythm")
-  tab.click("I’ve got it")
+  click(tab, "I’ve got it")
   expect tab.texts(css(".length")) == ["0.7 m"] and tab.is_disabled("Lock the cable")
 }
 

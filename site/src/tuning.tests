@@ -1,7 +1,7 @@
 import sim { always }
 import test_tabs { BrowserTab, css, wait }
 import ./game { Game }
-import ./helpers { known_game, moved_by, open_game, weights_are_still }
+import ./helpers { click, known_game, moved_by, open_game, weights_are_still }
 
 with test_tabs
 
@@ -30,7 +30,7 @@ test "both weights hang still through watching, paying out and watching again" {
       wait(13s)
       tab.type("Cable length", "36")
       wait(2s)
-      tab.click("Watch again")
+      click(tab, "Watch again")
       wait(5s)
       expect tab.is_visible("Feel its rhythm")
       wait(8s)
@@ -49,9 +49,9 @@ fn off_center(tab: BrowserTab, inner: Str, outer: Str) -> F64 {
 test "on the screen itself, both weights stay plumb while the tower rocks and afterward" {
   tab = open_game(known_game())
   tab.resize(1280, 800)
-  tab.click("I’ve got it")
+  click(tab, "I’ve got it")
   tab.type("Cable length", "36")
-  tab.click("Watch again")
+  click(tab, "Watch again")
   upright = tab.bounding_box(css(".peephole"))
   for _ in 0..20 {
     wait(700ms)
@@ -65,14 +65,14 @@ test "on the screen itself, both weights stay plumb while the tower rocks and af
 
 test "the winch must be touched before locking, and stops at both ends of the shaft" {
   tab = open_game(known_game())
-  tab.click("I’ve got it")
+  click(tab, "I’ve got it")
   expect tab.is_disabled("Lock the cable")
-  tab.click("Shorter")
+  click(tab, "Shorter")
   expect tab.texts(css(".length")) == ["0.7 m"]
-  tab.click("Longer")
+  click(tab, "Longer")
   expect tab.texts(css(".length")) == ["0.8 m"] and not tab.is_disabled("Lock the cable")
   tab.type("Cable length", "140")
-  tab.click("Longer")
+  click(tab, "Longer")
   expect tab.texts(css(".length")) == ["14.0 m"]
   expect tab.attribute(css(".weight .cable"), "d") == "M 0 0 V 462.0"
   expect tab.texts(css(".clamps text")) == ["14.0 m"]
@@ -85,7 +85,7 @@ test "on the longest cable, the weight is drawn clear of the floor and inside th
     else panic("no game starts with that shaft")
   tab = open_game(Game(seed))
   tab.resize(1280, 800)
-  tab.click("I’ve got it")
+  click(tab, "I’ve got it")
   tab.press("end")
   expect tab.value("Cable length") == "{depth - 10}"
   [weight, floor, edge] = [".weight circle", ".hollow", ".shaft"].map(selector => {
@@ -112,9 +112,9 @@ test "the weight follows a drag down the ruler, until it's let go" {
 
 test "a press that just misses the end of a second watch doesn't lock the cable" {
   tab = open_game(known_game())
-  tab.click("I’ve got it")
-  tab.click("Longer")
-  tab.click("Watch again")
+  click(tab, "I’ve got it")
+  click(tab, "Longer")
+  click(tab, "Watch again")
   wait(12300ms)
   expect tab.is_disabled("Lock the cable")
   wait(1s)
@@ -152,7 +152,7 @@ test "a drag stops at the floor of the shaft, and ends if the browser cancels it
 test "a second finger on the shaft neither moves the weight nor ends the drag" {
   tab = open_game(known_game())
   tab.resize(390, 800)
-  tab.click("I’ve got it")
+  click(tab, "I’ve got it")
   tab.finger_down(css(".shaft"), 0.0, 165.0)
   tab.finger_down(css(".shaft"), 100.0, 400.0, finger: 2)
   expect tab.texts(css(".length")) == ["5.0 m"]
@@ -177,7 +177,7 @@ test "while a finger holds the weight, it stays under that finger whatever else 
   tab = open_game(known_game())
   tab.set_frame_rate(2)
   tab.resize(width, height)
-  if not is_watching { tab.click("I’ve got it") }
+  if not is_watching { click(tab, "I’ve got it") }
 
   // This scrolls the shaft into view, as the player would.
   tab.hover(css(".shaft"))
@@ -198,6 +198,6 @@ test "while a finger holds the weight, it stays under that finger whatever else 
 
   tab.finger_move(css(".shaft"), 0.0, 231.0)
   tab.finger_up()
-  tab.click("Lock the cable")
+  click(tab, "Lock the cable")
   expect tab.has_text(css(".panel"), "locked at 7.0 m")
 }
