@@ -1,6 +1,8 @@
 // One press takes one step, and a cable only changes or locks when the player meant it to.
 import test_tabs { BrowserTab, becomes_true, css, wait }
-import ./helpers { click, known_game, open_game, pause, saved_game }
+import ./helpers {
+  click, known_game, learner, open_game, pause, played_with, saved_game, store_past,
+}
 
 with test_tabs
 
@@ -108,4 +110,87 @@ test "a double click on giving a game up doesn't skip the first watch" {
   expect tab.is_visible("Harbor Blade") and tab.is_visible("Feel its rhythm")
   click(tab, "I’ve got it")
   expect tab.texts(css(".length")) == ["0.7 m"] and tab.is_disabled("Lock the cable")
+}
+
+// All that a press could change.
+fn state_of(tab: BrowserTab) -> List<Text> {
+  tab.texts(css("h2, h3, .clamps text, button:enabled"))
+    + [tab.stored(:local, "tower-sway") else "", tab.address()]
+}
+
+// From a link that's opened over tower 9, this goes through every screen and every dialog.
+const tour = """
+  Start|Keep my game|Back to my game|Start over|Keep playing|I’ve got it|Watch again|I’ve got it
+  Notebook|Game 1|Back|Forget past games|Keep them|Forget past games|Yes, forget them|Close
+  Lock the cable|Skip to the result|Replay|Skip to the result|Next tower|I’ve got it|Lock the cable
+  Skip to the result|See your chart|Play ten new towers|Start over|Yes, start over|Start
+  """
+
+fn begin_tour() -> BrowserTab {
+  tab = open_game(played_with(learner[..8]))
+  store_past(tab, [played_with(learner, seed: 9)])
+  tab.visit("/#towers=8x18")
+  tab.set_frame_rate(1)
+  tab
+}
+
+fn expect_one_step(tab: BrowserTab, first_half: fn(), second_half: fn()) {
+  before = state_of(tab)
+  first_half()
+  between = state_of(tab)
+  wait(300ms)
+  second_half()
+  expect between != before and state_of(tab) == between
+}
+
+fn get_ready_for(tab: BrowserTab, label: Str) {
+  pause()
+  if label is "Watch again" | "Lock the cable" { tab.type("Cable length", "30") }
+}
+
+test "on any screen, a double Enter or Space takes one step" {
+  set_time_limit(120s)
+  key = each("enter", "space")
+  tab = begin_tour()
+  for label in tour.replace("\n", "|").split('|') {
+    get_ready_for(tab, label)
+    expect_one_step(tab, () => tab.press_in(label, key), () => tab.press(key))
+  }
+}
+
+test "on any screen, a double click or tap takes one step" {
+  set_time_limit(300s)
+  (width, height, hand) =
+    each((1280, 800, Hand.mouse), (640, 360, Hand.finger), (320, 568, Hand.finger))
+  tab = begin_tour()
+  tab.resize(width, height)
+  for label in tour.replace("\n", "|").split('|') {
+    get_ready_for(tab, label)
+    spot = aim_at(tab, label)
+    expect_one_step(tab, () => press_at(tab, spot, hand), () => press_at(tab, spot, hand))
+  }
+
+  // A press on the shaft ends a watch too, and in a short window the page then scrolls.
+  pause()
+  spot = aim_at(tab, css(".hollow"))
+  expect_one_step(tab, () => press_at(tab, spot, hand), () => press_at(tab, spot, hand))
+}
+
+test "in any window, a late press anywhere on a button that has gone does nothing" {
+  set_time_limit(300s)
+  (width, height) = each((640, 360), (568, 320), (360, 512), (320, 568))
+  (hand, is_storm) = each((Hand.mouse, false), (Hand.finger, false), (Hand.finger, true))
+  label = if is_storm { "Skip to the result" } else { "I’ve got it" }
+  tab = open_paid_out(width: width, height: height)
+  tab.set_frame_rate(2)
+  click(tab, if is_storm { "Lock the cable" } else { "Watch again" })
+  spots = [0.1, 0.5, 0.9].map(down => aim_at(tab, label, down: down))
+  wait(11s)
+  expect becomes_true(6s, () => not tab.is_visible(label))
+  before = tab.texts(css("h3, .clamps text"))
+  for spot in spots {
+    wait(200ms)
+    press_at(tab, spot, hand)
+    expect tab.texts(css("h3, .clamps text")) == before
+  }
 }
