@@ -44,6 +44,12 @@ A cable is close if it's from three quarters to four thirds of the best cable, b
 
 The verdict then names that tower, and the figure and the chart's trend come from those cables alone. If one of the later cables isn't close, the verdict's sentence names its tower as the exception. The earlier dots are hollow squares. Points don't depend on it.
 
+## Double and late presses
+
+- When a press changes the screen, or opens or closes a dialog, its second half does nothing for a third of a second. That's a click or tap within 40 pixels of the first, or Enter or Space after Enter or Space with no other key between.
+- For 0.7 s after a watch runs out, a press where "I’ve got it" was does nothing. When a watch or a storm runs out, the buttons at the foot of the panel take no presses for that long either.
+- Other quick presses all count, such as those on "Shorter", "Longer" and the arrow keys.
+
 ## Limits
 
 - **One try is per browser.** A second player at one computer needs a private window or another profile. Clearing the site's data forgets which towers have been played.
@@ -120,7 +126,7 @@ The verdict then names that tower, and the figure and the chart's trend come fro
 - Proved: of a list of totals, the earliest highest is the one picked. The speed that's stated for a storm is two to five times the true one.
 - Only tested: the points and their totals, the coffee, the chart and its verdict, and these:
   - A storm plays at its stated speed, and a tower is watched at its true speed.
-  - When a watch or a storm runs out by itself, the buttons at the foot of the panel take no presses for 0.7 s.
+  - One press takes one step, and a double or late press doesn't change or lock a cable, as described above.
   - In a short window, the watch, the storm, the result and the chart each open on what they're about, even if that leaves their button out of view.
   - Only the finger that took the weight moves it. Moving the weight during a watch ends the watch, once it's let go.
 
@@ -138,10 +144,10 @@ It's all in site/src.
 | Part | Files |
 |-|-|
 | Rules, with no vars or views | `timing`, `wind`, `tower`, `game`, `moves`, `motion`, `replay`, `pose`, `intuition`, `history`, `tried`, `link` |
-| State | `session`, `address`, `stopwatch`, `grace` |
+| State | `session`, `address`, `stopwatch`, `grace`, `presses` |
 | Screens | `app`, `welcome`, `invitation`, `tuning`, `storm`, `result`, `report`, `notebook`, with `past_games`, `challenge`, `broken_link`, `heading`, `progress`, `aside`, `logbook` and `in_view` |
 | Drawings | `scenery`, `architecture`, `building`, `shaft`, `mug`, `sway_trace`, `chart` |
 
-Most tests are beside the file that they test. one_try.tests looks for a second try at a tower. secrets.tests looks for what the page gives away in its words and in a list of attributes, and test/attributes.sh fails if the markup sets one that isn't on that list. model.tests has the separate model, and every_storm.tests has the search of all the gusts' strengths.
+Most tests are beside the file that they test. one_try.tests looks for a second try at a tower, and one_step.tests presses buttons twice on every screen. secrets.tests looks for what the page gives away in its words and in a list of attributes, and test/attributes.sh fails if the markup sets one that isn't on that list. model.tests has the separate model, and every_storm.tests has the search of all the gusts' strengths.
 
 The page uses Stet's look, icons, dialog, toasts, tooltips and data table. It leaves out widgets/shortcuts, since its only keys are those of its own buttons and slider, and widgets/tabs, since the notebook's two parts fit on one page. What it says about a link isn't a toast: on a phone that would cover the next button, and "copied" mustn't linger over another game or a later refusal. It leaves out extra/code_view, since a link that couldn't be copied only needs a field, and not a second copy button. Stet has no part for charts here, so those are plain SVG.

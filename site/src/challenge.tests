@@ -1,7 +1,7 @@
 import test_tabs { BrowserTab, css, open_tab }
 import ./helpers {
-  best_cables, click, finish, known_game, learner, open_game, open_save, played_with, save_text,
-  saved_game,
+  best_cables, click, finish, known_game, learner, open_game, open_save, pause, played_with,
+  save_text, saved_game,
 }
 
 with test_tabs
@@ -90,7 +90,10 @@ test "a closing screen that another tab's game replaces doesn't say that its lin
 test "the keyboard reaches the button from the verdict, in the notebook too" {
   tab = open_game(played_with(learner))
   if each(false, true) {
-    for label in ["Notebook", "Game 1"] { tab.press_in(label, "enter") }
+    for label in ["Notebook", "Game 1"] {
+      pause()
+      tab.press_in(label, "enter")
+    }
   }
 
   for key in ["tab", each("enter", "space")] { tab.press(key) }

@@ -112,6 +112,30 @@ test "a double click on giving a game up doesn't skip the first watch" {
   expect tab.texts(css(".length")) == ["0.7 m"] and tab.is_disabled("Lock the cable")
 }
 
+test "straight after a new screen, quick presses on Shorter, Longer and the arrow keys all count" {
+  tab = open_game(known_game())
+  tab.click("I’ve got it")
+  for label in ["Longer", "Longer", "Longer", "Shorter"] { tab.click(label) }
+  tab.double_click("Longer")
+  expect tab.texts(css(".length")) == ["1.1 m"]
+  tab.press_in("Watch again", "enter")
+  pause()
+  for key in ["enter", "right", "right", "right", "left", "enter"] { tab.press(key) }
+  expect saved_game(tab).cables == [13]
+}
+
+test "a finger that's on I’ve got it as the watch runs out does nothing when it lifts" {
+  set_time_limit(120s)
+  tab = open_paid_out(width: 640, height: 360)
+  click(tab, "Watch again")
+  wait(11900ms)
+  tab.hover("I’ve got it")
+  tab.finger_down("I’ve got it", 100.0, 25.0)
+  expect becomes_true(1s, () => tab.is_visible("Pay out cable"))
+  tab.finger_up()
+  expect is_still_paid_out(tab)
+}
+
 // All that a press could change.
 fn state_of(tab: BrowserTab) -> List<Text> {
   tab.texts(css("h2, h3, .clamps text, button:enabled"))

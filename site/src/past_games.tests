@@ -1,7 +1,7 @@
 import random
 import test_tabs { BrowserTab, css, open_tab }
 import ./helpers {
-  best_cables, click, finish, learner, nearly_finished, open_game, open_save, played_with,
+  best_cables, click, finish, learner, nearly_finished, open_game, open_save, pause, played_with,
   save_text, saved_game, store_past,
 }
 
@@ -169,6 +169,7 @@ test "Escape declines to forget, and forgetting leaves the game in play and its 
   tab.press("escape")
   expect tab.is_visible("Game 1") and tab.is_focused("Forget past games")
   tab.press("enter")
+  pause()
   tab.press_in("Yes, forget them", "enter")
   expect tab.has_text(css(".past-games"), "No past games yet.")
   expect tab.count(css("dialog :focus")) == 1 and tab.count(css(".this-game .answer")) == 3

@@ -2,10 +2,11 @@
 import icons { Icon }
 import ./aside { Aside }
 import ./building { Building }
-import ./grace { grace_period }
+import ./grace { grace_period, grace_time }
 import ./heading { TowerHeading }
 import ./in_view { ScrollIntoView }
 import ./pose { Pose, watch_seconds }
+import ./presses
 import ./scenery { Scenery }
 import ./shaft { Clamps, Shaft, Weight, Winch }
 import ./stopwatch { stopwatch }
@@ -31,6 +32,7 @@ pub view Tuning(tower: Tower, index: Int, is_paused: Bool, on.lock: Cable) {
   task end_watch {
     run while @is_watching and @clock.seconds >= watch_seconds and @held_by is none
 
+    presses.ignore_place_of("#got-it", grace_time)
     @grace.begin()
     @is_watching = false
   }
@@ -64,6 +66,7 @@ pub view Tuning(tower: Tower, index: Int, is_paused: Bool, on.lock: Cable) {
   fn let_go() {
     if @held_by is none { return }
     @held_by = none
+    if @is_watching { presses.note_new_screen() }
     @is_watching = false
   }
 
@@ -98,7 +101,9 @@ pub view Tuning(tower: Tower, index: Int, is_paused: Bool, on.lock: Cable) {
         <Watching seconds={@clock.seconds}/>
         <Aside index={index}/>
         <footer>
-          <button class="step" autofocus on.click={@is_watching = false}>"I’ve got it"</button>
+          <button id="got-it" class="step" autofocus on.click={@is_watching = false}>
+            "I’ve got it"
+          </button>
         </footer>
       } else {
         <WinchControls

@@ -1,7 +1,7 @@
 import sim { always }
 import test_tabs { BrowserTab, css, wait }
 import ./game { Game }
-import ./helpers { click, known_game, moved_by, open_game, weights_are_still }
+import ./helpers { click, known_game, moved_by, open_game, pause, weights_are_still }
 
 with test_tabs
 
@@ -125,6 +125,7 @@ test "a tower can be played by keyboard, and a held Enter takes only one step" {
   tab = open_game(known_game())
   tab.press("enter")
   expect tab.is_focused("Cable length")
+  pause()
   tab.press("enter")
   expect tab.is_visible("Pay out cable")
   for _ in 0..3 { tab.press("right") }
@@ -132,8 +133,11 @@ test "a tower can be played by keyboard, and a held Enter takes only one step" {
   for _ in 0..3 { tab.key_repeat("enter") }
   tab.key_up("enter")
   expect tab.has_text(css(".panel"), "locked at 1.0 m")
-  tab.press("enter")
-  tab.press("enter")
+  for _ in 0..2 {
+    pause()
+    tab.press("enter")
+  }
+
   expect tab.is_visible("Tower 2 of 10")
 }
 
