@@ -1,0 +1,60 @@
+// What becomes of a move that the browser refused to save.
+import test_tabs { BrowserTab, css, open_tab }
+import ./helpers { click, learner, open_game, played_with, save_text, saved_game }
+
+with test_tabs
+
+fn lock(tab: BrowserTab, cable: Int) {
+  click(tab, "I’ve got it")
+  tab.type("Cable length", "{cable}")
+  click(tab, "Lock the cable")
+}
+
+fn leave(tab: BrowserTab) {
+  for label in ["Skip to the result", "Next tower"] { click(tab, label) }
+}
+
+// The browser refuses its lock of 2.0 m on tower 3, and then has room again.
+fn open_with_refused_lock() -> BrowserTab {
+  tab = open_game(played_with(learner[..2]))
+  tab.set_storage_full(true)
+  lock(tab, 20)
+  tab.set_storage_full(false)
+  expect tab.has_text(css(".panel"), "locked at 2.0 m") and saved_game(tab).cables.size == 2
+  tab
+}
+
+test "a tab whose lock was refused joins another tab's, and saves as usual from there" {
+  tab = open_with_refused_lock()
+  lock(open_tab("/"), 30)
+  leave(tab)
+  lock(tab, 40)
+  tab.reload()
+  expect tab.is_visible("Tower 4 of 10") and tab.has_text(css(".panel"), "locked at 4.0 m")
+  click(tab, "Notebook")
+  expect tab.texts(css(".this-game tbody tr > :nth-child(4)")) == ["1.9 m", "2.4 m", "3.0 m"]
+}
+
+test "if it didn't hear of the other tab's lock, it joins at its next move" {
+  tab = open_with_refused_lock()
+  var other = played_with(learner[..2])
+  other.lock(2, 30)
+  tab.store(:local, "tower-sway", save_text(other), is_heard: false)
+  leave(tab)
+  expect tab.has_text(css(".panel"), "locked at 3.0 m") and saved_game(tab) == other
+  leave(tab)
+  lock(tab, 40)
+  expect saved_game(tab).cables == [19, 24, 30, 40]
+}
+
+test "another tab that saves the same move doesn't reopen the towers after it" {
+  tab = open_with_refused_lock()
+  tab.set_storage_full(true)
+  leave(tab)
+  lock(tab, 40)
+  tab.set_storage_full(false)
+  lock(open_tab("/"), 20)
+  expect tab.has_text(css(".panel"), "locked at 4.0 m")
+  leave(tab)
+  expect saved_game(tab) == played_with([19, 24, 20, 40])
+}
