@@ -1,4 +1,5 @@
 // What becomes of a move that the browser refused to save.
+import random
 import test_tabs { BrowserTab, css, open_tab }
 import ./helpers { click, learner, open_game, played_with, save_text, saved_game }
 
@@ -57,4 +58,29 @@ test "another tab that saves the same move doesn't reopen the towers after it" {
   expect tab.has_text(css(".panel"), "locked at 4.0 m")
   leave(tab)
   expect saved_game(tab) == played_with([19, 24, 20, 40])
+}
+
+test "whenever there's room, a move is saved as it's shown, and no saved lock ever changes" {
+  set_time_limit(240s)
+  var rng = random.new(each(0..8))
+  tabs = [open_game(played_with([])), open_tab("/")]
+  for tab in tabs { tab.set_frame_rate(1) }
+  for _ in 0..18 {
+    (tab, has_room, before) = (tabs[rng.below(2)], rng.chance(0.6), saved_game(tabs[0]))
+    tab.set_storage_full(not has_room)
+
+    // With two cables to choose from, the tabs often make the same move.
+    is_locking = tab.is_visible("I’ve got it")
+    cable = 20 + 10 * rng.below(2)
+    if is_locking { lock(tab, cable) } else { leave(tab) }
+    after = saved_game(tab)
+    expect after.cables.size >= before.cables.size
+    expect after.cables[..before.cables.size] == before.cables
+    if has_room {
+      expect tab.is_visible("Tower {after.at + 1} of 10")
+      expect after.cables.get(after.at) == if is_locking { some(cable) } else { none }
+    }
+
+    tab.set_storage_full(false)
+  }
 }
