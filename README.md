@@ -33,7 +33,7 @@ Every screen has a Notebook button. The notebook closes by its button or Escape,
 - A past game doesn't show its answers while the same towers are in play, as they can be if an earlier page started them again.
 - They're numbered from 1, and the numbers go on when the oldest drops out. They outlast a reload and "Start over", and all tabs share them.
 - "Forget past games" asks first, and numbering then begins again at 1. It forgets the games that you were asked about, so one that another tab finishes while the question is open stays, as game 1.
-- If the browser has no room for a finished game, the page says so, leaves it off the list and plays on. It tries again at a reload and whenever the notebook is opened, and for the last time when you leave that game's closing screen. Forgetting past games forgets that one too. If the browser refused to save the game itself as well, a reload goes back to before its end, and it's kept when it's finished again.
+- If the browser has no room for a finished game, the page says so, leaves it off the list and plays on. It tries again at a reload and whenever the notebook is opened, and for the last time when you leave that game's closing screen. Forgetting past games forgets that one too. If the browser refused to save the game itself as well, it only tries when you leave. A reload then goes back to before its end, and it's kept when it's finished again.
 
 ## Catching on
 
@@ -56,7 +56,7 @@ The verdict then names that tower, and the figure and the chart's trend come fro
 - **Played towers are remembered while there's room.** There's no limit on how many, and 1,000 games take about 32,000 characters. If the browser has no room for one, play goes on, and nothing is said. The tab tries again at each move, and refuses that link meanwhile. After a reload, it's only refused if it was saved, or its game is in the notebook or is still the saved game.
 - **Of an earlier page's games, it only knows those that it finds,** in the notebook or in play. A tab that still runs an earlier page refuses no link.
 - **A lock may not outlast a browser that's killed.** Killing it just after a result reopens that tower, with its answer already seen. It can lose the last minute of the notebook and of the played towers too.
-- **Play goes on if the browser refuses to save a lock.** The page says so, and a reload reopens that tower.
+- **Play goes on if the browser refuses to save a lock.** The page says so, and a reload reopens that tower until the lock has been saved, which it is with the next move that can be. If another tab saves a different move first, the saved game wins. This tab then joins it, by its next move at the latest, and loses the moves that it couldn't save.
 - **"Best" means the cable that swings in time.** In some storms a cable beside it cuts a little more of the sway, by under 0.4 of a percentage point, and the page still calls that one too short or too long.
 - **The answers are only kept off the page.** Each tower's period is in the saved game, where the browser's developer tools can read it. A link's towers can be worked out from its number too.
 
@@ -91,6 +91,7 @@ The verdict then names that tower, and the figure and the chart's trend come fro
 **A game in play is never lost without asking, and a locked cable is never changed.**
 - Proved: until a game is over or given up, no move changes its towers, or changes or takes back a locked cable. A new game only starts if none is in play.
 - Proved: the page only gives a game up after the player has said yes. A move that locks a cable or gives up says which game it's for, and does nothing if the saved game is another.
+- Proved: a tab's unsaved moves stand if the saved game is one that they passed through, and otherwise give way to it. That the page asks this before each move, and then saves again, is only tested.
 - Checked by the compiler: only two functions write to storage. One saves a move, and the other, which saves past games and played towers, is proved to leave the game in play alone.
 - Only tested: that a move is for the game that the player saw, and that a reload or an out-of-date tab doesn't reopen an answer. So is that a game takes all its room at the start, so that its locks are still saved if storage fills up later.
 
@@ -143,11 +144,11 @@ It's all in site/src.
 
 | Part | Files |
 |-|-|
-| Rules, with no vars or views | `timing`, `wind`, `tower`, `game`, `moves`, `motion`, `replay`, `pose`, `intuition`, `history`, `tried`, `link` |
+| Rules, with no vars or views | `timing`, `wind`, `tower`, `game`, `moves`, `motion`, `replay`, `pose`, `intuition`, `history`, `tried`, `trail`, `link` |
 | State | `session`, `address`, `stopwatch`, `grace`, `presses` |
 | Screens | `app`, `welcome`, `invitation`, `tuning`, `storm`, `result`, `report`, `notebook`, with `past_games`, `challenge`, `broken_link`, `heading`, `progress`, `aside`, `logbook` and `in_view` |
 | Drawings | `scenery`, `architecture`, `building`, `shaft`, `mug`, `sway_trace`, `chart` |
 
-Most tests are beside the file that they test. one_try.tests looks for a second try at a tower, and one_step.tests presses buttons twice on every screen. secrets.tests looks for what the page gives away in its words and in a list of attributes, and test/attributes.sh fails if the markup sets one that isn't on that list. model.tests has the separate model, and every_storm.tests has the search of all the gusts' strengths.
+Most tests are beside the file that they test. one_try.tests looks for a second try at a tower, and one_step.tests presses buttons twice on every screen. refused_saves.tests mixes two tabs with full storage. secrets.tests looks for what the page gives away in its words and in a list of attributes, and test/attributes.sh fails if the markup sets one that isn't on that list. model.tests has the separate model, and every_storm.tests has the search of all the gusts' strengths.
 
 The page uses Stet's look, icons, dialog, toasts, tooltips and data table. It leaves out widgets/shortcuts, since its only keys are those of its own buttons and slider, and widgets/tabs, since the notebook's two parts fit on one page. What it says about a link isn't a toast: on a phone that would cover the next button, and "copied" mustn't linger over another game or a later refusal. It leaves out extra/code_view, since a link that couldn't be copied only needs a field, and not a second copy button. Stet has no part for charts here, so those are plain SVG.

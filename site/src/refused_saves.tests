@@ -1,7 +1,9 @@
 // What becomes of a move that the browser refused to save.
 import random
 import test_tabs { BrowserTab, css, open_tab }
-import ./helpers { click, learner, open_game, played_with, save_text, saved_game }
+import ./helpers {
+  click, learner, nearly_finished, open_game, played_with, save_text, saved_game, saved_history,
+}
 
 with test_tabs
 
@@ -58,6 +60,15 @@ test "another tab that saves the same move doesn't reopen the towers after it" {
   expect tab.has_text(css(".panel"), "locked at 4.0 m")
   leave(tab)
   expect saved_game(tab) == played_with([19, 24, 20, 40])
+}
+
+test "a game whose end was refused goes in the notebook if there's room when it's left" {
+  tab = open_game(nearly_finished(learner))
+  tab.set_storage_full(true)
+  for label in ["Skip to the result", "See your chart"] { click(tab, label) }
+  tab.set_storage_full(false)
+  click(tab, "Play ten new towers")
+  expect saved_history(tab).games == [played_with(learner)] and saved_game(tab).at == 0
 }
 
 test "whenever there's room, a move is saved as it's shown, and no saved lock ever changes" {

@@ -9,6 +9,7 @@ import ./history { History }
 import ./moves { Move }
 import ./timing { Cable }
 import ./tower { invent_skyline }
+import ./trail { Trail }
 import ./tried { Tried }
 
 data Saved { game: Game? = none }
@@ -25,7 +26,12 @@ const save_size = 4000
 fn padded_text(value: Saved) -> Text { json.encode(value).pad_end(save_size) }
 
 live saved = storage.slot(game_key, Saved {}, to_text: padded_text)
-pub live current = @saved.value.game
+
+// Once a save has failed, the slot no longer follows other tabs, so the trail stands in for it.
+var trail = Trail()
+live other_tabs = storage.watch(game_key, on.outside_change: @trail.start_from(stored_game()))
+
+pub live current = if @saved.has_failed { @trail.latest() } else { @saved.value.game }
 pub live unfinished = if @current?.stage() == :over { none } else { @current }
 
 // Past games have a key of their own, so that one that doesn't fit can't hold back a lock. This
@@ -79,9 +85,15 @@ pub fn abandon(seen: Game) { make(:abandon(seen)) }
 
 // A move may replace a finished game, or finish one.
 fn make(move: Move) {
+  @trail.start_from(stored_game())
+
+  // After another tab's save, only `set` gets a slot that has failed to save again.
+  if @saved.has_failed { @saved.set(Saved { game: @trail.latest() }) }
   catch_up()
   known = @tried
   @saved.change(it => moves.make(edit it.game, move, known))
+  @trail.add(@saved.value.game)
+  @trail.start_from(stored_game())
   catch_up()
 }
 
