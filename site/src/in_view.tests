@@ -1,5 +1,5 @@
 import test_tabs { BrowserTab, css, open_tab, wait }
-import ./helpers { click, open_game, played_by }
+import ./helpers { click, known_game, open_game, played_by }
 
 with test_tabs
 
@@ -48,4 +48,25 @@ test "in a window of any shape, each screen opens on what the player is there to
   }
 
   expect hidden_after == []
+}
+
+test "after a reload, the watch and the storm open on their towers" {
+  set_time_limit(120s)
+  (width, height) = each((640, 360), (568, 320), (320, 568))
+  tab = open_game(known_game())
+  tab.set_frame_rate(2)
+  tab.resize(width, height)
+  click(tab, "I’ve got it")
+  tab.type("Cable length", "30")
+  tab.hover("Lock the cable")
+  tab.reload()
+  wait(1s)
+  expect tab.is_visible("Feel its rhythm") and is_in_view(tab, height, ".roof")
+
+  click(tab, "I’ve got it")
+  tab.type("Cable length", "30")
+  for label in ["Lock the cable", "Skip to the result"] { click(tab, label) }
+  tab.reload()
+  wait(1s)
+  expect tab.is_visible("The storm is back") and is_in_view(tab, height, ".roof")
 }
