@@ -1,5 +1,5 @@
-import test_tabs { BrowserTab, css, open_tab, wait }
-import ./helpers { click, known_game, open_game, played_by }
+import test_tabs { BrowserTab, css, open_blank_tab, open_tab, wait }
+import ./helpers { click, known_game, open_game, played_by, save_text }
 
 with test_tabs
 
@@ -69,4 +69,31 @@ test "after a reload, the watch and the storm open on their towers" {
   tab.reload()
   wait(1s)
   expect tab.is_visible("The storm is back") and is_in_view(tab, height, ".roof")
+}
+
+test "however far it was scrolled, any screen comes back from a reload or Back as it first opened" {
+  set_time_limit(240s)
+  (width, height) = each((568, 320), (320, 460))
+  (towers, is_locked) = each((3, false), (3, true), (10, false))
+  var played = played_by(_ => 4.0, towers: towers)
+  if is_locked { played.lock(towers, 40) }
+  tab = open_blank_tab()
+  tab.set_frame_rate(2)
+  tab.resize(width, height)
+  tab.store(:local, "tower-sway", save_text(played))
+  tab.visit("/")
+  wait(1s)
+  top = tab.bounding_box(css("main")).y
+  for is_reload in [true, false] {
+    tab.scroll_by(css("main"), 0.0, 2000.0)
+    if is_reload {
+      tab.reload()
+    } else {
+      tab.visit("/#towers=8x18")
+      tab.back()
+    }
+
+    wait(1s)
+    expect tab.bounding_box(css("main")).y.is_near(top, 1.0)
+  }
 }
