@@ -128,7 +128,7 @@ The verdict then names that tower, and the figure and the chart's trend come fro
 - Only tested: the points and their totals, the coffee, the chart and its verdict, and these:
   - A storm plays at its stated speed, and a tower is watched at its true speed.
   - One press takes one step, and a double or late press doesn't change or lock a cable, as described above.
-  - In a short window, the watch, the storm, the result and the chart each open on what they're about, even if that leaves their button out of view.
+  - In a short window, the watch, the storm, the result and the chart each open on what they're about, even if that leaves their button out of view. That holds after a reload or Back too.
   - Only the finger that took the weight moves it. Moving the weight during a watch ends the watch, once it's let go.
 
 ## What's simplified

@@ -71,10 +71,14 @@ test "after a reload, the watch and the storm open on their towers" {
   expect tab.is_visible("The storm is back") and is_in_view(tab, height, ".roof")
 }
 
-test "however far it was scrolled, any screen comes back from a reload or Back as it first opened" {
+test "however far it was scrolled, a screen comes back from a reload or Back on what it's about" {
   set_time_limit(240s)
   (width, height) = each((568, 320), (320, 460))
-  (towers, is_locked) = each((3, false), (3, true), (10, false))
+  (towers, is_locked, subject) = each(
+    (3, false, ".pane figcaption, .roof"),
+    (3, true, ".pane figcaption, .roof, .mug"),
+    (10, false, ".chart figcaption"),
+  )
   var played = played_by(_ => 4.0, towers: towers)
   if is_locked { played.lock(towers, 40) }
   tab = open_blank_tab()
@@ -82,8 +86,6 @@ test "however far it was scrolled, any screen comes back from a reload or Back a
   tab.resize(width, height)
   tab.store(:local, "tower-sway", save_text(played))
   tab.visit("/")
-  wait(1s)
-  top = tab.bounding_box(css("main")).y
   for is_reload in [true, false] {
     tab.scroll_by(css("main"), 0.0, 2000.0)
     if is_reload {
@@ -94,6 +96,6 @@ test "however far it was scrolled, any screen comes back from a reload or Back a
     }
 
     wait(1s)
-    expect tab.bounding_box(css("main")).y.is_near(top, 1.0)
+    expect is_in_view(tab, height, subject)
   }
 }
