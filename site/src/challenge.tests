@@ -87,6 +87,17 @@ test "a closing screen that another tab's game replaces doesn't say that its lin
   expect not tab.is_visible(copied)
 }
 
+test "the closing screen stops saying that its link was copied once another game's has been" {
+  tab = open_game(played_with(learner))
+  finish(tab, learner, seed: 8)
+  _ = challenge_from(tab)
+  for label in ["Notebook", "Game 1"] { click(tab, label) }
+  expect challenge_from(tab, part: "dialog") == "/#towers=7x17"
+  click(tab, "Close")
+  expect not tab.is_visible(copied)
+  expect challenge_from(tab) == "/#towers=8x18"
+}
+
 test "the keyboard reaches the button from the verdict, in the notebook too" {
   tab = open_game(played_with(learner))
   if each(false, true) {
