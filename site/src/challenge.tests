@@ -98,6 +98,26 @@ test "the closing screen stops saying that its link was copied once another game
   expect challenge_from(tab) == "/#towers=8x18"
 }
 
+test "after any three copies, a screen only says that its link was copied if the clipboard has it" {
+  set_time_limit(120s)
+  tab = open_game(played_with(learner))
+  finish(tab, learner, seed: 8)
+  tab.set_frame_rate(1)
+  for _ in 0..3 {
+    place = each("main", "Game 1", "Game 2")
+    if place == "main" {
+      _ = challenge_from(tab)
+    } else {
+      for label in ["Notebook", place] { click(tab, label) }
+      expect tab.texts(css("dialog .challenge p")).all(said => said != copied)
+      _ = challenge_from(tab, part: "dialog")
+      click(tab, "Close")
+    }
+
+    if tab.is_visible(copied) { expect tab.copied()?.ends_with("/#towers=8x18") == true }
+  }
+}
+
 test "the keyboard reaches the button from the verdict, in the notebook too" {
   tab = open_game(played_with(learner))
   if each(false, true) {
