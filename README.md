@@ -13,7 +13,7 @@ It's written in Stet, whose pages are experimental, and it has only been tried i
 
 ## Challenging a friend
 
-"Challenge a friend" is on the closing screen, and on a past game that's open in the notebook. It copies a link and says so. If the browser won't copy, it shows the link, already selected. A game that was saved by a page from before there were links has no such button.
+"Challenge a friend" is on the closing screen, and on a past game that's open in the notebook. It copies a link and says so, until that tab copies another game's. If the browser won't copy, it shows the link, already selected. A game that was saved by a page from before there were links has no such button.
 
 The link is the page's address and about 20 characters more, such as `#towers=123456789x93`. It stands for the ten towers and their gusts, and for nothing of how they were played.
 - Whoever opens it is told that a friend sent these towers. Nothing changes until they start, and from there it's an ordinary game. The link then leaves the address, so a reload goes on with that game.

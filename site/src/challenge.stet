@@ -20,6 +20,9 @@ pub BrowserCopier is Copier {
 
 type Copying = untried | copied | refused
 
+// There's one clipboard, however many of these buttons there are.
+var last_copied: Text? = none
+
 pub view Challenge(game: Game) {
   var copying = Copying.untried
 
@@ -28,6 +31,7 @@ pub view Challenge(game: Game) {
 
     @copying = :untried
     @copying = if await Copier.write(text) is :copied { :copied } else { :refused }
+    if @copying == :copied { @last_copied = text }
   }
 
   tail = link.tail_of(game) else return
@@ -37,9 +41,10 @@ pub view Challenge(game: Game) {
     <button on.click={copy_link(whole)}><Icon name={icons.link}/>"Challenge a friend"</button>
     <p role="status">
       match @copying {
-        :untried => {}
-        :copied => "The link was copied. It gives a friend these ten towers."
+        :copied
+          if @last_copied == whole => "The link was copied. It gives a friend these ten towers."
         :refused => "Your browser wouldn’t copy the link. Here it is, to copy yourself."
+        else => {}
       }
     </p>
     if @copying == :refused {
