@@ -84,7 +84,7 @@ The verdict then names that tower, and the figure and the chart's trend come fro
 - Only tested: that no screen gives the answer away by other means. Two games that differ only in their unanswered towers' periods and gusts have to show the same page, apart from the lean of a tower that's being watched. A tower's number of floors is a loose hint, on purpose.
 
 **Within the limits above, a browser gets one try at each tower, and the notebook never shows the answers to the game in play.**
-- Proved: no move starts towers that are on the list of tried ones that it's given, and any others start whenever no game is in play. A game with a lock is on the list once the list has been shown it, and nothing takes one off.
+- Proved: no move starts towers that are on the list of tried ones that it's given, and any others start whenever no game is in play. A game with a lock is on the list once the list has been shown it. No other game gets on, and nothing takes one off.
 - Only tested: that the page shows the list every game, saves it and gives it to each move, and that the notebook holds back a past game whose towers are in play.
 - Towers are known by their ten periods, in order. A list that can't be read is set aside under `tower-sway-tried.unread`, and begins again from the notebook and the saved game.
 
@@ -152,3 +152,5 @@ It's all in site/src.
 Most tests are beside the file that they test. one_try.tests looks for a second try at a tower, and one_step.tests presses buttons twice on every screen. refused_saves.tests mixes two tabs with full storage. secrets.tests looks for what the page gives away in its words and in a list of attributes, and test/attributes.sh fails if the markup sets one that isn't on that list. model.tests has the separate model, and every_storm.tests has the search of all the gusts' strengths.
 
 The page uses Stet's look, icons, dialog, toasts, tooltips and data table. It leaves out widgets/shortcuts, since its only keys are those of its own buttons and slider, and widgets/tabs, since the notebook's two parts fit on one page. What it says about a link isn't a toast: on a phone that would cover the next button, and "copied" mustn't linger over another game or a later refusal. It leaves out extra/code_view, since a link that couldn't be copied only needs a field, and not a second copy button. Stet has no part for charts here, so those are plain SVG.
+
+Stet puts back the old scroll position after a reload or Back, and has no setting to stop that. So `in_view` sends the window a wheel event, which does stop it. That's the page's only use of the browser's Navigation port.

@@ -92,6 +92,8 @@ fn make(move: Move) {
   catch_up()
   known = @tried
   @saved.change(it => moves.make(edit it.game, move, known))
+
+  // If that was saved, it's all that stays on the trail.
   @trail.add(@saved.value.game)
   @trail.start_from(stored_game())
   catch_up()

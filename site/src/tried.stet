@@ -14,7 +14,11 @@ pub type Tried { skylines: Set<List<Period>> }
 
 pub Tried is Json
 
-pub fn Tried.new() -> Tried { Tried { skylines: Set() } }
+pub fn Tried.new() -> Tried {
+  claim result.skylines.is_empty()
+
+  Tried { skylines: Set() }
+}
 
 fn periods_of(towers: [Tower]) -> List<Period> { towers.map(tower => tower.period) }
 
@@ -22,12 +26,16 @@ pub fn Tried.has(self, towers: [Tower]) -> Bool { @skylines.has(periods_of(tower
 
 pub fn Tried.note(edit self, played: Game) {
   claim if played.cables.is_empty() { identical(self, old self) } else { @has(played.towers) }
+  claim every skyline in @skylines {
+    (old @skylines).has(skyline) or skyline == periods_of(played.towers)
+  }
 
   if not played.cables.is_empty() { @skylines.add(periods_of(played.towers)) }
 }
 
 pub fn Tried.take_in(edit self, other: Tried) {
   claim every skyline in other.skylines { @skylines.has(skyline) }
+  claim every skyline in @skylines { (old @skylines).has(skyline) or other.skylines.has(skyline) }
 
   for skyline in other.skylines { @skylines.add(skyline) }
 }
