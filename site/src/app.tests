@@ -1,8 +1,8 @@
 import sim { always }
 import test_tabs { becomes_true, css, open_tab, role, wait }
 import ./helpers {
-  click, known_game, lock_first_tower, open_game, played_by, save_text, saved_game,
-  weights_are_still,
+  click, known_game, leave_tower, lock_cable, lock_first_tower, open_game, played_by, save_text,
+  saved_game, start_over, weights_are_still,
 }
 
 with test_tabs
@@ -28,9 +28,7 @@ test "a whole game, from Start to the chart and on to new towers" {
     expect tab.is_visible("Tower {number} of 10")
     names.extend(tab.texts(css("h2")))
     notes.add(tab.texts(css("aside"))[0])
-    click(tab, "I’ve got it")
-    tab.type("Cable length", "40")
-    click(tab, "Lock the cable")
+    lock_cable(tab, 40)
     click(tab, "Skip to the result")
     total += tab.texts(css(".points strong"))[0].to_int() else panic("there are no points")
     click(tab, if number < 10 { "Next tower" } else { "See your chart" })
@@ -46,8 +44,7 @@ test "a whole game, from Start to the chart and on to new towers" {
 test "the header counts a tower once its result has been seen, and keeps it after a reload" {
   tab = lock_first_tower(70)
   expect tab.texts(css(".score")) == ["0 points"]
-  click(tab, "Skip to the result")
-  click(tab, "Next tower")
+  leave_tower(tab)
   tab.reload()
   expect tab.texts(css(".score")) == ["36 points"]
   expect tab.attribute(css(".progress li div"), "style")?.contains("36%") == true
@@ -59,8 +56,7 @@ test "starting over asks first" {
   click(tab, "Start over")
   click(tab, "Keep playing")
   expect tab.is_visible("Tower 4 of 10")
-  click(tab, "Start over")
-  click(tab, "Yes, start over")
+  start_over(tab)
   click(tab, "Start")
   expect tab.is_visible("Tower 1 of 10")
 }
@@ -71,8 +67,7 @@ test "starting again always brings new towers, after a reload or from the chart 
   for round in 0..4 {
     click(tab, "Start")
     games.push(saved_game(tab))
-    click(tab, "Start over")
-    click(tab, "Yes, start over")
+    start_over(tab)
     if round % 2 == 1 { tab.reload() }
   }
 
@@ -101,8 +96,7 @@ test "the game can be played when nothing can be saved" {
   click(tab, "I’ve got it")
   click(tab, "Longer")
   click(tab, "Lock the cable")
-  click(tab, "Skip to the result")
-  click(tab, "Next tower")
+  leave_tower(tab)
   expect tab.is_visible("Tower 2 of 10")
 }
 
@@ -152,8 +146,7 @@ test "when a watch or a storm runs out, no button that appears takes a press at 
 
 test "the keyboard can find out what the header's button does, and what an earlier tower earned" {
   tab = lock_first_tower(70)
-  click(tab, "Skip to the result")
-  click(tab, "Next tower")
+  leave_tower(tab)
   for tip in ["Start over", "Tower 1: 36 points"] {
     tab.press("shift+tab")
     expect becomes_true(1s, () => tab.texts(role(:tooltip)) == [tip])

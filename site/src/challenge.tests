@@ -1,7 +1,7 @@
 import test_tabs { BrowserTab, css, open_tab }
 import ./helpers {
-  best_cables, click, finish, known_game, learner, open_game, open_save, pause, played_with,
-  save_text, saved_game,
+  best_cables, click, click_each, finish, known_game, learner, open_game, open_save, pause, play,
+  played_with, save_text, saved_game,
 }
 
 with test_tabs
@@ -28,16 +28,6 @@ fn start_from(path: Str, friend: Str) -> BrowserTab {
   expect tab.is_visible("A friend sent you these towers.")
   click(tab, "Start")
   tab
-}
-
-fn play(tab: BrowserTab, cables: [Int]) {
-  for index, cable in cables {
-    click(tab, "I’ve got it")
-    tab.type("Cable length", "{cable}")
-    click(tab, "Lock the cable")
-    click(tab, "Skip to the result")
-    click(tab, if index < 9 { "Next tower" } else { "See your chart" })
-  }
 }
 
 test "friends play the sender's towers, earn the same for the same cables, and pass on the same link" {
@@ -91,7 +81,7 @@ test "the closing screen stops saying that its link was copied once another game
   tab = open_game(played_with(learner))
   finish(tab, learner, seed: 8)
   _ = challenge_from(tab)
-  for label in ["Notebook", "Game 1"] { click(tab, label) }
+  click_each(tab, "Notebook|Game 1")
   expect challenge_from(tab, part: "dialog") == "/#towers=7x17"
   click(tab, "Close")
   expect not tab.is_visible(copied)
@@ -108,7 +98,7 @@ test "after any three copies, a screen only says that its link was copied if the
     if place == "main" {
       _ = challenge_from(tab)
     } else {
-      for label in ["Notebook", place] { click(tab, label) }
+      click_each(tab, "Notebook|{place}")
       expect tab.texts(css("dialog .challenge p")).all(said => said != copied)
       _ = challenge_from(tab, part: "dialog")
       click(tab, "Close")

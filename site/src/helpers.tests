@@ -27,6 +27,42 @@ pub fn click(tab: BrowserTab, target: Str) {
   tab.click(target)
 }
 
+// Clicks each of these labels in turn. They're separated by "|".
+pub fn click_each(tab: BrowserTab, labels: Str) {
+  for label in labels.split('|') { click(tab, label) }
+}
+
+// Ends the watch, and pays out this many tenths of a meter.
+pub fn pay_out_cable(tab: BrowserTab, cable: Int) {
+  click(tab, "I’ve got it")
+  tab.type("Cable length", "{cable}")
+}
+
+pub fn lock_cable(tab: BrowserTab, cable: Int) {
+  pay_out_cable(tab, cable)
+  click(tab, "Lock the cable")
+}
+
+// Goes from the storm to the next tower, or from the last storm to the chart.
+pub fn leave_tower(tab: BrowserTab, is_last: Bool = false) {
+  click(tab, "Skip to the result")
+  click(tab, if is_last { "See your chart" } else { "Next tower" })
+}
+
+// Plays a game from its first tower, with these cables.
+pub fn play(tab: BrowserTab, cables: [Int]) {
+  for index, cable in cables {
+    lock_cable(tab, cable)
+    leave_tower(tab, is_last: index == 9)
+  }
+}
+
+pub fn start_over(tab: BrowserTab) { click_each(tab, "Start over|Yes, start over") }
+
+pub fn forget_past(tab: BrowserTab) {
+  click_each(tab, "Notebook|Forget past games|Yes, forget them|Close")
+}
+
 pub fn number_in(tab: BrowserTab, selector: Str, attribute: Str) -> F64 {
   tab.attribute(css(selector), attribute)?.to_float() else panic("{selector} has no {attribute}")
 }
@@ -48,9 +84,7 @@ pub fn weights_are_still(tab: BrowserTab) -> Bool {
 // Opens the known game's first tower, and locks this many tenths of a meter.
 pub fn lock_first_tower(cable: Int) -> BrowserTab {
   tab = open_game(known_game())
-  click(tab, "I’ve got it")
-  tab.type("Cable length", "{cable}")
-  click(tab, "Lock the cable")
+  lock_cable(tab, cable)
   tab
 }
 
@@ -92,8 +126,7 @@ pub fn nearly_finished(cables: [Int], seed: Int = 7) -> Game {
 // Saves a nearly finished game as another tab would, and finishes it in this one.
 pub fn finish(tab: BrowserTab, cables: [Int], seed: Int = 7) {
   tab.store(:local, "tower-sway", save_text(nearly_finished(cables, seed: seed)))
-  click(tab, "Skip to the result")
-  click(tab, "See your chart")
+  leave_tower(tab, is_last: true)
 }
 
 // Saves these as the past games, as another tab would.

@@ -1,5 +1,5 @@
 import test_tabs { BrowserTab, css, open_blank_tab, open_tab, wait }
-import ./helpers { click, known_game, open_game, played_by, save_text }
+import ./helpers { click, known_game, lock_cable, open_game, pay_out_cable, played_by, save_text }
 
 with test_tabs
 
@@ -56,16 +56,14 @@ test "after a reload, the watch and the storm open on their towers" {
   tab = open_game(known_game())
   tab.set_frame_rate(2)
   tab.resize(width, height)
-  click(tab, "I’ve got it")
-  tab.type("Cable length", "30")
+  pay_out_cable(tab, 30)
   tab.hover("Lock the cable")
   tab.reload()
   wait(1s)
   expect tab.is_visible("Feel its rhythm") and is_in_view(tab, height, ".roof")
 
-  click(tab, "I’ve got it")
-  tab.type("Cable length", "30")
-  for label in ["Lock the cable", "Skip to the result"] { click(tab, label) }
+  lock_cable(tab, 30)
+  click(tab, "Skip to the result")
   tab.reload()
   wait(1s)
   expect tab.is_visible("The storm is back") and is_in_view(tab, height, ".roof")

@@ -1,7 +1,8 @@
 import test_tabs { BrowserTab, css, open_tab }
 import ./game { Game }
 import ./helpers {
-  click, finish, known_game, learner, open_game, played_with, save_text, saved_game, saved_history,
+  click, click_each, finish, known_game, learner, open_game, played_with, save_text, saved_game,
+  saved_history,
 }
 
 with test_tabs
@@ -23,7 +24,7 @@ test "a friend's link starts an ordinary game on its towers, which a reload goes
   expect tab.is_visible(greeting) and tab.stored_keys(:local) == []
   tab.press("enter")
   expect saved_game(tab) == known_game() and tab.address() == "/?from=chat"
-  for label in ["I’ve got it", "Longer", "Lock the cable"] { click(tab, label) }
+  click_each(tab, "I’ve got it|Longer|Lock the cable")
   tab.reload()
   expect tab.is_visible("Skip to the result") and not tab.is_visible(greeting)
 }
@@ -35,7 +36,7 @@ test "after a friend's game, starting again brings new towers" {
     finish(tab, learner)
     click(tab, "Play ten new towers")
   } else {
-    for label in ["Start over", "Yes, start over", "Start"] { click(tab, label) }
+    click_each(tab, "Start over|Yes, start over|Start")
   }
 
   expect tab.is_visible("Tower 1 of 10") and saved_game(tab).towers != known_game().towers
@@ -91,7 +92,7 @@ test "a link doesn't take the place of a game that the player wasn't asked about
 test "two tabs that open one link share one game" {
   (tab, other) = (open_link_over(own_game()), open_tab(sent))
   for shown in [tab, other] { click(shown, "Start") }
-  for label in ["Yes, give it up", "I’ve got it", "Longer", "Lock the cable"] { click(tab, label) }
+  click_each(tab, "Yes, give it up|I’ve got it|Longer|Lock the cable")
   click(other, "Yes, give it up")
   expect other.is_visible("Skip to the result") and saved_game(other).cables.size == 1
 }

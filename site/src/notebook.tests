@@ -1,7 +1,7 @@
 import test_tabs { BrowserTab, css, open_tab, wait }
 import ./helpers {
-  best_cables, click, known_game, learner, lock_first_tower, moved_by, number_in, open_game,
-  played_with, weights_are_still,
+  best_cables, click, known_game, learner, lock_cable, lock_first_tower, moved_by, number_in,
+  open_game, pay_out_cable, played_with,
 }
 
 with test_tabs
@@ -14,10 +14,8 @@ test "this game has the towers left behind, and the cable is still paid out afte
   expect tab.has_text(css(".verdict"), "cut the sway by 24%")
   expect tab.texts(css(".points strong")) == ["33"]
   click(tab, "Next tower")
-  for step in ["I’ve got it", "Lock the cable", "Skip to the result"] {
-    click(tab, step)
-    if step == "I’ve got it" { tab.type("Cable length", "55") }
-  }
+  lock_cable(tab, 55)
+  click(tab, "Skip to the result")
 
   click(tab, "Notebook")
   expect tab.texts(css(".this-game thead th"))
@@ -30,8 +28,7 @@ test "this game has the towers left behind, and the cable is still paid out afte
   click(tab, "Close")
 
   click(tab, "Next tower")
-  click(tab, "I’ve got it")
-  tab.type("Cable length", "30")
+  pay_out_cable(tab, 30)
   click(tab, "Notebook")
   expect rows_of(tab, ".this-game")[1..] == ["2 The Zeppelin 4.7 s 5.5 m 5.5 m 71% 100"]
   expect tab.count(css(".answer")) == 2 and tab.count(css("dialog polyline")) == 0
@@ -88,8 +85,7 @@ test "a storm waits while the notebook is open" {
 
 test "the keyboard opens and closes the notebook, and its keys don't reach the winch" {
   tab = open_game(played_with(learner[..2]))
-  click(tab, "I’ve got it")
-  tab.type("Cable length", "30")
+  pay_out_cable(tab, 30)
   tab.press_in("Notebook", "enter")
   expect tab.is_focused("Close")
   for key in ["right", "up", "enter"] { tab.press(key) }

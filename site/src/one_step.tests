@@ -1,7 +1,7 @@
 // One press takes one step, and a cable only changes or locks when the player meant it to.
 import test_tabs { BrowserTab, becomes_true, css, wait }
 import ./helpers {
-  click, known_game, learner, open_game, pause, played_with, saved_game, store_past,
+  click, known_game, learner, open_game, pause, pay_out_cable, played_with, saved_game, store_past,
 }
 
 with test_tabs
@@ -46,8 +46,7 @@ fn press_twice(tab: BrowserTab, target: Str, hand: Hand) {
 fn open_paid_out(width: Int = 1280, height: Int = 800) -> BrowserTab {
   tab = open_game(known_game())
   tab.resize(width, height)
-  click(tab, "I’ve got it")
-  tab.type("Cable length", "30")
+  pay_out_cable(tab, 30)
   tab
 }
 

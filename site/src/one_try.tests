@@ -2,8 +2,8 @@ import random
 import test_tabs { BrowserTab, css, open_tab }
 import ./game { Game }
 import ./helpers {
-  best_cables, click, finish, known_game, learner, open_game, played_with, save_text, saved_game,
-  saved_history, store_past,
+  best_cables, click, click_each, finish, forget_past, known_game, learner, lock_cable, open_game,
+  played_with, save_text, saved_game, saved_history, start_over, store_past,
 }
 
 with test_tabs
@@ -11,16 +11,6 @@ with test_tabs
 const link_a = "/#towers=7x17"
 const link_b = "/#towers=8x18"
 const refusal = "These towers have already been played in this browser."
-
-fn click_each(tab: BrowserTab, labels: Str) {
-  for label in labels.split('|') { click(tab, label) }
-}
-
-fn lock(tab: BrowserTab, cable: Int) {
-  click(tab, "I’ve got it")
-  tab.type("Cable length", "{cable}")
-  click(tab, "Lock the cable")
-}
 
 fn is_refused(tab: BrowserTab, sent: Str) -> Bool {
   tab.visit(sent)
@@ -32,10 +22,10 @@ test "a link can be started again until a cable is locked, and then only in anot
   click_each(tab, "Start|Start over|Yes, start over")
   tab.visit(link_a)
   click(tab, "Start")
-  lock(tab, 19)
+  lock_cable(tab, 19)
   click(tab, "Skip to the result")
   expect tab.texts(css(".points strong")) == ["33"]
-  click_each(tab, "Start over|Yes, start over")
+  start_over(tab)
   expect is_refused(tab, link_a)
   tab.reload()
   for shown in [tab, waiting] {
@@ -62,12 +52,12 @@ test "a finished game's link loses nothing, and stays refused once the game is f
 
   tab.visit(link_b)
   click(tab, "Start")
-  lock(tab, 30)
+  lock_cable(tab, 30)
   expect is_refused(tab, link_a) and tab.texts(css("main button")) == ["Back to my game"]
   click(tab, "Back to my game")
   expect tab.is_visible("Harbor Blade") and tab.has_text(css(".panel"), "locked at 3.0 m")
 
-  click_each(tab, "Notebook|Forget past games|Yes, forget them|Close")
+  forget_past(tab)
   tab.reload()
   expect is_refused(tab, link_a)
   tab.visit(link_b)
@@ -96,7 +86,7 @@ test "games that an earlier page saved are refused too, even once they're gone" 
   tab.reload()
   expect is_refused(tab, link_a)
   click_each(tab, "Back to my game|Notebook|Forget past games|Yes, forget them|Close")
-  click_each(tab, "Start over|Yes, start over")
+  start_over(tab)
   tab.reload()
   expect is_refused(tab, link_a) and is_refused(tab, link_b)
 }
@@ -123,8 +113,8 @@ fn copy_unheard(from: BrowserTab, to: BrowserTab, keys: [Str]) {
 
 test "a tab that missed the try neither starts the link nor gives up a game for it" {
   tab = open_game(known_game())
-  lock(tab, 19)
-  click_each(tab, "Start over|Yes, start over")
+  lock_cable(tab, 19)
+  start_over(tab)
   late = open_tab(link_a, browser: "late")
   is_in_play = each(false, true)
   if is_in_play { late.store(:local, "tower-sway", save_text(Game(8))) }
@@ -138,8 +128,8 @@ test "with no room to remember a game, play goes on, and it's remembered once th
   tab = open_tab(link_a)
   tab.set_storage_full(true)
   click(tab, "Start")
-  lock(tab, 19)
-  click_each(tab, "Start over|Yes, start over")
+  lock_cable(tab, 19)
+  start_over(tab)
   tab.set_storage_full(false)
   click(tab, "Start")
   tab.reload()
@@ -151,7 +141,7 @@ test "a damaged list of tried towers is set aside, and begins again from the not
   store_past(tab, [played_with(learner)])
   tab.store(:local, "tower-sway-tried", "[7")
   tab.reload()
-  click_each(tab, "Notebook|Forget past games|Yes, forget them|Close")
+  forget_past(tab)
   expect is_refused(tab, link_a) and tab.stored(:local, "tower-sway-tried.unread") == "[7"
 }
 
@@ -197,7 +187,7 @@ test "whatever two tabs do, no tower is offered again once it has had a cable" {
         click_if_shown(tab, "Skip to the result|Next tower|I’ve got it|Longer|Lock the cable")
         answered[saved_game(tab).seed] = saved_game(tab).cables.size
       }
-      :give_up => click_each(tab, "Start over|Yes, start over")
+      :give_up => start_over(tab)
       :finish => {
         seed = saved_game(tab).seed else panic("there's no seed")
         finish(tab, learner, seed: seed)

@@ -1,8 +1,8 @@
 import random
 import test_tabs { BrowserTab, css, open_tab }
 import ./helpers {
-  best_cables, click, finish, learner, nearly_finished, open_game, open_save, pause, played_with,
-  save_text, saved_game, store_past,
+  best_cables, click, click_each, finish, forget_past, learner, nearly_finished, open_game,
+  open_save, pause, pay_out_cable, played_with, save_text, saved_game, start_over, store_past,
 }
 
 with test_tabs
@@ -16,10 +16,6 @@ fn listed(tab: BrowserTab) -> List<Text> {
   expect tab.has_text(css(".past-games"), "No past games yet.") == lines.is_empty()
   click(tab, "Close")
   lines
-}
-
-fn forget(tab: BrowserTab) {
-  for label in ["Notebook", "Forget past games", "Yes, forget them", "Close"] { click(tab, label) }
 }
 
 // The words of a closing screen, and where its dots and its trend are.
@@ -49,13 +45,10 @@ test "a game that two tabs finish is listed once, and opens as it was after a st
 
   click(tab, "Play ten new towers")
   for _ in 1..=3 {
-    for label in "I’ve got it|Longer|Lock the cable|Skip to the result|Next tower".split('|') {
-      click(tab, label)
-    }
+    click_each(tab, "I’ve got it|Longer|Lock the cable|Skip to the result|Next tower")
   }
 
-  click(tab, "Start over")
-  click(tab, "Yes, start over")
+  start_over(tab)
   expect listed(tab) == [learners_line]
   click(tab, "Notebook")
   click(tab, "Game 1")
@@ -93,7 +86,7 @@ test "the latest twenty are listed, with the earliest of the highest marked, unt
   click(tab, "Keep them")
   click(tab, "Close")
   expect listed(tab) == expected
-  forget(tab)
+  forget_past(tab)
   tab.reload()
   expect listed(tab) == [] and tab.is_visible("Play ten new towers")
   click(tab, "Play ten new towers")
@@ -161,8 +154,7 @@ test "on a phone, a game from the foot of the list opens on its chart, and nothi
 test "Escape declines to forget, and forgetting leaves the game in play and its cable alone" {
   tab = open_game(played_with(learner[..3]))
   store_past(tab, [played_with(learner)])
-  click(tab, "I’ve got it")
-  tab.type("Cable length", "30")
+  pay_out_cable(tab, 30)
   before = tab.stored(:local, "tower-sway")
   click(tab, "Notebook")
   tab.press_in("Forget past games", "enter")
@@ -192,7 +184,7 @@ test "a yes to forgetting doesn't take a game that another tab finished meanwhil
 test "a tab that's out of date doesn't bring a forgotten game back" {
   tab = open_tab("/")
   finish(tab, best_cables)
-  forget(tab)
+  forget_past(tab)
 
   late = open_save(save_text(nearly_finished(best_cables)), browser: "late")
   store_past(late, [played_with(learner)])
@@ -214,7 +206,7 @@ test "a game that there was no room for isn't listed, and is forgotten with the 
   expect listed(tab) == [learners_line]
 
   // While the browser refuses every save, the page doesn't pretend to have forgotten.
-  forget(tab)
+  forget_past(tab)
   expect tab.is_visible("Your browser wouldn’t let the past games be forgotten.")
   click(tab, "Notebook")
   expect tab.texts(css(".past-games tbody tr")) == [learners_line]
@@ -246,13 +238,12 @@ test "whatever two tabs do, both list the games that a plain list would have" {
       }
       :give_up => {
         tab.store(:local, "tower-sway", save_text(nearly_finished(learner)))
-        click(tab, "Start over")
-        click(tab, "Yes, start over")
+        start_over(tab)
       }
       :play_again => if tab.count(css(".report")) == 1 { click(tab, "Play ten new towers") }
       :reload => tab.reload()
       :forget => if not model.is_empty() {
-        forget(tab)
+        forget_past(tab)
         model.clear()
       }
     }

@@ -2,26 +2,17 @@
 import random
 import test_tabs { BrowserTab, css, open_tab }
 import ./helpers {
-  click, learner, nearly_finished, open_game, played_with, save_text, saved_game, saved_history,
+  click, learner, leave_tower, lock_cable, nearly_finished, open_game, played_with, save_text,
+  saved_game, saved_history,
 }
 
 with test_tabs
-
-fn lock(tab: BrowserTab, cable: Int) {
-  click(tab, "I’ve got it")
-  tab.type("Cable length", "{cable}")
-  click(tab, "Lock the cable")
-}
-
-fn leave(tab: BrowserTab) {
-  for label in ["Skip to the result", "Next tower"] { click(tab, label) }
-}
 
 // The browser refuses its lock of 2.0 m on tower 3, and then has room again.
 fn open_with_refused_lock() -> BrowserTab {
   tab = open_game(played_with(learner[..2]))
   tab.set_storage_full(true)
-  lock(tab, 20)
+  lock_cable(tab, 20)
   tab.set_storage_full(false)
   expect tab.has_text(css(".panel"), "locked at 2.0 m") and saved_game(tab).cables.size == 2
   tab
@@ -29,9 +20,9 @@ fn open_with_refused_lock() -> BrowserTab {
 
 test "a tab whose lock was refused joins another tab's, and saves as usual from there" {
   tab = open_with_refused_lock()
-  lock(open_tab("/"), 30)
-  leave(tab)
-  lock(tab, 40)
+  lock_cable(open_tab("/"), 30)
+  leave_tower(tab)
+  lock_cable(tab, 40)
   tab.reload()
   expect tab.is_visible("Tower 4 of 10") and tab.has_text(css(".panel"), "locked at 4.0 m")
   click(tab, "Notebook")
@@ -43,29 +34,29 @@ test "if it didn't hear of the other tab's lock, it joins at its next move" {
   var other = played_with(learner[..2])
   other.lock(2, 30)
   tab.store(:local, "tower-sway", save_text(other), is_heard: false)
-  leave(tab)
+  leave_tower(tab)
   expect tab.has_text(css(".panel"), "locked at 3.0 m") and saved_game(tab) == other
-  leave(tab)
-  lock(tab, 40)
+  leave_tower(tab)
+  lock_cable(tab, 40)
   expect saved_game(tab).cables == [19, 24, 30, 40]
 }
 
 test "another tab that saves the same move doesn't reopen the towers after it" {
   tab = open_with_refused_lock()
   tab.set_storage_full(true)
-  leave(tab)
-  lock(tab, 40)
+  leave_tower(tab)
+  lock_cable(tab, 40)
   tab.set_storage_full(false)
-  lock(open_tab("/"), 20)
+  lock_cable(open_tab("/"), 20)
   expect tab.has_text(css(".panel"), "locked at 4.0 m")
-  leave(tab)
+  leave_tower(tab)
   expect saved_game(tab) == played_with([19, 24, 20, 40])
 }
 
 test "a game whose end was refused goes in the notebook if there's room when it's left" {
   tab = open_game(nearly_finished(learner))
   tab.set_storage_full(true)
-  for label in ["Skip to the result", "See your chart"] { click(tab, label) }
+  leave_tower(tab, is_last: true)
   tab.set_storage_full(false)
   click(tab, "Play ten new towers")
   expect saved_history(tab).games == [played_with(learner)] and saved_game(tab).at == 0
@@ -83,7 +74,7 @@ test "whenever there's room, a move is saved as it's shown, and no saved lock ev
     // With two cables to choose from, the tabs often make the same move.
     is_locking = tab.is_visible("I’ve got it")
     cable = 20 + 10 * rng.below(2)
-    if is_locking { lock(tab, cable) } else { leave(tab) }
+    if is_locking { lock_cable(tab, cable) } else { leave_tower(tab) }
     after = saved_game(tab)
     expect after.cables.size >= before.cables.size
     expect after.cables[..before.cables.size] == before.cables

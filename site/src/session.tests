@@ -2,8 +2,9 @@
 // date.
 import test_tabs { BrowserTab, css, open_tab }
 import ./helpers {
-  best_cables, click, finish, known_game, learner, nearly_finished, open_game, open_save, played_by,
-  played_with, save_text, saved_game, saved_history,
+  best_cables, click, click_each, finish, known_game, learner, leave_tower, lock_cable,
+  nearly_finished, open_game, open_save, pay_out_cable, played_by, played_with, save_text,
+  saved_game, saved_history,
 }
 
 with test_tabs
@@ -24,8 +25,7 @@ test "a tab that's out of date joins the game in play, and doesn't start another
 
 test "a tab that's out of date can't lock its cable for another game's tower" {
   tab = open_game(known_game())
-  click(tab, "I’ve got it")
-  tab.type("Cable length", "36")
+  pay_out_cable(tab, 36)
   save_unheard(tab, Game(8))
   click(tab, "Lock the cable")
   expect saved_game(tab) == Game(8)
@@ -34,8 +34,7 @@ test "a tab that's out of date can't lock its cable for another game's tower" {
 
 test "a tab that's out of date can't change a locked cable" {
   tab = open_game(known_game())
-  click(tab, "I’ve got it")
-  tab.type("Cable length", "36")
+  pay_out_cable(tab, 36)
   var locked = known_game()
   locked.lock(0, 20)
   save_unheard(tab, locked)
@@ -64,15 +63,9 @@ fn open_with_no_room() -> BrowserTab {
   tab
 }
 
-fn answer_with(tab: BrowserTab, cable: Int) {
-  click(tab, "I’ve got it")
-  tab.type("Cable length", "{cable}")
-  click(tab, "Lock the cable")
-}
-
 test "a reload doesn't reopen a tower that was locked after storage filled up" {
   tab = open_with_no_room()
-  answer_with(tab, 20)
+  lock_cable(tab, 20)
   click(tab, "Skip to the result")
   tab.reload()
   expect tab.has_text(css(".panel"), "locked at 2.0 m")
@@ -86,10 +79,9 @@ test "after the first save, none needs more room than the one before it" {
   click(tab, "Start")
   var sizes: List<Int> = [saved_text(tab).size]
   for number in 1..=10 {
-    answer_with(tab, cable)
+    lock_cable(tab, cable)
     sizes.push(saved_text(tab).size)
-    click(tab, "Skip to the result")
-    click(tab, if number < 10 { "Next tower" } else { "See your chart" })
+    leave_tower(tab, is_last: number == 10)
     sizes.push(saved_text(tab).size)
   }
 
@@ -113,17 +105,16 @@ test "if the browser refuses every save, the player is told and their locked cab
   tab = open_game(known_game())
   tab.set_storage_full(true)
   for number in 1..=2 {
-    answer_with(tab, 20)
+    lock_cable(tab, 20)
     expect tab.has_text(css("body"), "couldn't be saved")
     expect tab.has_text(css(".panel"), "locked at 2.0 m")
-    click(tab, "Skip to the result")
-    click(tab, "Next tower")
+    leave_tower(tab)
     expect tab.is_visible("Tower {number + 1} of 10")
   }
 
   // The next move that can be saved brings the earlier ones with it.
   tab.set_storage_full(false)
-  answer_with(tab, 30)
+  lock_cable(tab, 30)
   expect saved_game(tab).cables == [20, 20, 30]
 }
 
@@ -157,7 +148,7 @@ test "whatever is pressed in a tab that's out of date, the saved game stays as i
 
   tab = open_game(seen)
   save_unheard(tab, in_play)
-  for label in presses.split('|') { click(tab, label) }
+  click_each(tab, presses)
   expect tab.is_visible("Tower {reached + 1} of 10")
   expect saved_game(tab) == in_play
 }
@@ -177,9 +168,8 @@ test "a game is kept when its chart is asked for, and not before" {
 test "a tab that's out of date doesn't keep a game again, whatever the other tab has done since" {
   presses = each("", "Play ten new towers", "Start over|Yes, start over")
   first = open_game(nearly_finished(learner))
-  for label in "Skip to the result|See your chart|{presses}".split('|') {
-    if label != "" { click(first, label) }
-  }
+  leave_tower(first, is_last: true)
+  if presses != "" { click_each(first, presses) }
 
   late = open_save(save_text(nearly_finished(learner)), browser: "late")
   click(late, "Skip to the result")
@@ -205,7 +195,7 @@ test "damaged past games are set aside, and the game in play goes on" {
   tab = open_game(known_game())
   tab.store(:local, "tower-sway-history", `{"games":[7]}`)
   tab.reload()
-  answer_with(tab, 20)
+  lock_cable(tab, 20)
   expect saved_game(tab).cables == [20]
   finish(tab, learner)
   expect saved_history(tab).games == [played_with(learner)]
@@ -229,13 +219,12 @@ fn open_with_room(bytes: Int, text: Str) -> BrowserTab {
 test "with no room for a past game, the page says so, and the next game's locks are still saved" {
   set_time_limit(120s)
   tab = open_with_room(1000, padded_text(Saved { game: nearly_finished(learner) }))
-  click(tab, "Skip to the result")
-  click(tab, "See your chart")
+  leave_tower(tab, is_last: true)
   expect tab.is_visible(no_room) and tab.is_visible("You caught on at tower 6")
   expect saved_game(tab).at == 10 and saved_history(tab).games == []
   click(tab, "Dismiss")
   click(tab, "Play ten new towers")
-  answer_with(tab, 20)
+  lock_cable(tab, 20)
   expect not tab.has_text(css("body"), "couldn't be saved")
   tab.reload()
   expect tab.has_text(css(".panel"), "locked at 2.0 m")
@@ -254,7 +243,7 @@ test "a past game doesn't take the room that a save from before the padding need
   expect tab.is_visible(no_room) == not has_room
   if not has_room { click(tab, "Dismiss") }
   click(tab, "Play ten new towers")
-  answer_with(tab, 20)
+  lock_cable(tab, 20)
   expect saved_game(tab).cables == [20]
   expect saved_history(tab).games.size == if has_room { 1 } else { 0 }
 }
@@ -274,14 +263,12 @@ test "a game that didn't fit is kept once there's room, and the earlier ones are
 test "if the browser refuses every save, a finished game is said to be left out" {
   tab = open_game(nearly_finished(learner))
   tab.set_storage_full(true)
-  click(tab, "Skip to the result")
-  click(tab, "See your chart")
+  leave_tower(tab, is_last: true)
   expect tab.is_visible(no_room) and tab.is_visible("You caught on at tower 6")
 
   // The browser still has it on its tenth tower, so it can be finished again.
   tab.set_storage_full(false)
   tab.reload()
-  click(tab, "Skip to the result")
-  click(tab, "See your chart")
+  leave_tower(tab, is_last: true)
   expect saved_history(tab).games == [played_with(learner)]
 }

@@ -3,7 +3,8 @@
 import sim { always }
 import test_tabs { BrowserTab, becomes_true, css, open_tab, wait }
 import ./helpers {
-  click, known_game, lock_first_tower, moved_by, number_in, open_game, weights_are_still,
+  click, known_game, lock_cable, lock_first_tower, moved_by, number_in, open_game, pay_out_cable,
+  weights_are_still,
 }
 
 with test_tabs
@@ -125,11 +126,8 @@ test "Replay runs the same storm from the start, and gives the same result" {
 test "neither a reload nor a second tab reopens a locked answer" {
   tab = open_game(known_game())
   other = open_tab("/")
-  click(other, "I’ve got it")
-  other.type("Cable length", "36")
-  click(tab, "I’ve got it")
-  tab.type("Cable length", "20")
-  click(tab, "Lock the cable")
+  pay_out_cable(other, 36)
+  lock_cable(tab, 20)
   tab.reload()
   for shown in [tab, other] {
     expect shown.has_text(css(".panel"), "locked at 2.0 m")
@@ -140,8 +138,7 @@ test "neither a reload nor a second tab reopens a locked answer" {
 test "a double click takes one step, and the next tower starts afresh" {
   tab = open_game(known_game())
   tab.resize(1280, 800)
-  click(tab, "I’ve got it")
-  tab.type("Cable length", "20")
+  pay_out_cable(tab, 20)
   row = tab.bounding_box("Lock the cable").y
   tab.double_click("Lock the cable")
   expect tab.bounding_box("Skip to the result").y == row

@@ -1,7 +1,7 @@
 import sim { always }
 import test_tabs { BrowserTab, css, wait }
 import ./game { Game }
-import ./helpers { click, known_game, moved_by, open_game, pause, weights_are_still }
+import ./helpers { click, known_game, moved_by, open_game, pause, pay_out_cable, weights_are_still }
 
 with test_tabs
 
@@ -49,8 +49,7 @@ fn off_center(tab: BrowserTab, inner: Str, outer: Str) -> F64 {
 test "on the screen itself, both weights stay plumb while the tower rocks and afterward" {
   tab = open_game(known_game())
   tab.resize(1280, 800)
-  click(tab, "I’ve got it")
-  tab.type("Cable length", "36")
+  pay_out_cable(tab, 36)
   click(tab, "Watch again")
   upright = tab.bounding_box(css(".peephole"))
   for _ in 0..20 {
