@@ -1,8 +1,8 @@
 import sim { always }
 import test_tabs { becomes_true, css, open_tab, role, wait }
 import ./helpers {
-  click, known_game, leave_tower, lock_cable, lock_first_tower, open_game, played_by, save_text,
-  saved_game, start_over, weights_are_still,
+  click, game_key, known_game, leave_tower, lock_cable, lock_first_tower, open_game, played_by,
+  saved_game, start_over, store_game, weights_are_still,
 }
 
 with test_tabs
@@ -72,7 +72,7 @@ test "starting again always brings new towers, after a reload or from the chart 
   }
 
   for _ in 0..2 {
-    tab.store(:local, "tower-sway", save_text(played_by(_ => 4.0)))
+    store_game(tab, played_by(_ => 4.0))
     click(tab, "Play ten new towers")
     games.push(saved_game(tab))
   }
@@ -83,7 +83,7 @@ test "starting again always brings new towers, after a reload or from the chart 
 
 test "a damaged save leads to the first screen" {
   tab = open_game(played_by(_ => 4.0, towers: 3))
-  tab.store(:local, "tower-sway", `{"game":{"towers":[],"cables":[40],"at":0}}`)
+  tab.store(:local, game_key, `{"game":{"towers":[],"cables":[40],"at":0}}`)
   tab.reload()
   click(tab, "Start")
   expect tab.is_visible("Tower 1 of 10")

@@ -1,7 +1,7 @@
 import test_tabs { BrowserTab, css, open_tab }
 import ./helpers {
   best_cables, click, click_each, finish, known_game, learner, open_game, open_save, pause, play,
-  played_with, save_text, saved_game,
+  played_with, save_text, saved_game, store_game,
 }
 
 with test_tabs
@@ -73,7 +73,7 @@ test "a past game's link gives its own towers, and the closing screen's gives th
 test "a closing screen that another tab's game replaces doesn't say that its link was copied" {
   tab = open_game(played_with(learner))
   _ = challenge_from(tab)
-  tab.store(:local, "tower-sway", save_text(played_with(learner, seed: 8)))
+  store_game(tab, played_with(learner, seed: 8))
   expect not tab.is_visible(copied)
 }
 

@@ -4,6 +4,11 @@ import test_tabs { BrowserTab, css, open_blank_tab, wait }
 import ./game { Game }
 import ./history { History }
 
+// These are spelled out apart from the page's own, since players' saves are already under them.
+pub const game_key = "tower-sway"
+pub const history_key = "tower-sway-history"
+pub const tried_key = "tower-sway-tried"
+
 // Its towers' periods are 3.8, 4.7, 2.0, 4.2, 3.2, 6.4, 2.8, 5.8, 5.0 and 6.6 seconds. The first is
 // The Needle, which has a 15 m shaft.
 pub fn known_game() -> Game { Game(7) }
@@ -12,7 +17,7 @@ pub fn open_game(played: Game) -> BrowserTab { open_save(save_text(played)) }
 
 pub fn open_save(text: Str, browser: Str = "tab") -> BrowserTab {
   tab = open_blank_tab(browser: browser)
-  tab.store(:local, "tower-sway", text)
+  tab.store(:local, game_key, text)
   tab.visit("/")
   tab.set_frame_rate(10)
   tab
@@ -125,8 +130,13 @@ pub fn nearly_finished(cables: [Int], seed: Int = 7) -> Game {
 
 // Saves a nearly finished game as another tab would, and finishes it in this one.
 pub fn finish(tab: BrowserTab, cables: [Int], seed: Int = 7) {
-  tab.store(:local, "tower-sway", save_text(nearly_finished(cables, seed: seed)))
+  store_game(tab, nearly_finished(cables, seed: seed))
   leave_tower(tab, is_last: true)
+}
+
+// Saves this as the game in play, as another tab would.
+pub fn store_game(tab: BrowserTab, played: Game, is_heard: Bool = true) {
+  tab.store(:local, game_key, save_text(played), is_heard: is_heard)
 }
 
 // Saves these as the past games, as another tab would.
@@ -137,11 +147,28 @@ pub fn store_past(tab: BrowserTab, games: [Game], is_heard: Bool = true) {
     history.follow(none)
   }
 
-  tab.store(:local, "tower-sway-history", json.encode(history), is_heard: is_heard)
+  tab.store(:local, history_key, json.encode(history), is_heard: is_heard)
+}
+
+// Gives a tab what another browser has saved, without its hearing of it.
+pub fn copy_unheard(from: BrowserTab, to: BrowserTab, keys: [Str]) {
+  for key in keys {
+    to.store(:local, key, from.stored(:local, key), is_heard: false)
+  }
+}
+
+// Takes all but this many characters, as another page of the site might. At a page's first save,
+// Stet takes 102 for a key that a test can't see, and those come out of what's left.
+pub fn fill_storage(tab: BrowserTab, leaving: Int = 0) {
+  // Only Chromium has a real limit, and asking for a box moves the test there.
+  _ = tab.bounding_box(css("html"))
+  tab.store(:local, "x", "")
+  used = tab.stored_keys(:local).sum(key => Int(key.size) + (tab.stored(:local, key) else "").size)
+  tab.store(:local, "x", "x".repeat(5 * 1024 * 1024 - used - leaving))
 }
 
 pub fn saved_history(tab: BrowserTab) -> History {
-  text = tab.stored(:local, "tower-sway-history") else return History()
+  text = tab.stored(:local, history_key) else return History()
   json.try_decode<History>(text) else panic("the past games can't be read")
 }
 
@@ -150,7 +177,10 @@ Save is json.Json
 
 pub fn save_text(played: Game) -> Text { json.encode(Save { game: played }) }
 
+pub fn saved_text(tab: BrowserTab) -> Text {
+  tab.stored(:local, game_key) else panic("nothing is saved")
+}
+
 pub fn saved_game(tab: BrowserTab) -> Game {
-  text = tab.stored(:local, "tower-sway") else panic("nothing is saved")
-  json.try_decode<Save>(text)?.game else panic("no game is saved")
+  json.try_decode<Save>(saved_text(tab))?.game else panic("no game is saved")
 }

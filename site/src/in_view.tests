@@ -1,5 +1,5 @@
 import test_tabs { BrowserTab, css, open_blank_tab, open_tab, wait }
-import ./helpers { click, known_game, lock_cable, open_game, pay_out_cable, played_by, save_text }
+import ./helpers { click, known_game, lock_cable, open_game, pay_out_cable, played_by, store_game }
 
 with test_tabs
 
@@ -82,7 +82,7 @@ test "however far it was scrolled, a screen comes back from a reload or Back on 
   tab = open_blank_tab()
   tab.set_frame_rate(2)
   tab.resize(width, height)
-  tab.store(:local, "tower-sway", save_text(played))
+  store_game(tab, played)
   tab.visit("/")
   for is_reload in [true, false] {
     tab.scroll_by(css("main"), 0.0, 2000.0)

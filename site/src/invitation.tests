@@ -1,8 +1,8 @@
 import test_tabs { BrowserTab, css, open_tab }
 import ./game { Game }
 import ./helpers {
-  click, click_each, finish, known_game, learner, open_game, played_with, save_text, saved_game,
-  saved_history,
+  click, click_each, finish, known_game, learner, open_game, played_with, saved_game, saved_history,
+  store_game,
 }
 
 with test_tabs
@@ -84,7 +84,7 @@ test "a link doesn't take the place of a game that the player wasn't asked about
   (is_asked, is_heard) = each((false, false), (true, false), (true, true))
   tab = if is_asked { open_link_over(Game(9)) } else { open_tab(sent) }
   if is_asked { click(tab, "Start") }
-  tab.store(:local, "tower-sway", save_text(own_game()), is_heard: is_heard)
+  store_game(tab, own_game(), is_heard: is_heard)
   click(tab, if is_asked { "Yes, give it up" } else { "Start" })
   expect saved_game(tab) == own_game() and tab.is_visible("You’re on tower 4 of another game.")
 }

@@ -1,7 +1,8 @@
 // One press takes one step, and a cable only changes or locks when the player meant it to.
 import test_tabs { BrowserTab, becomes_true, css, wait }
 import ./helpers {
-  click, known_game, learner, open_game, pause, pay_out_cable, played_with, saved_game, store_past,
+  click, known_game, learner, open_game, pause, pay_out_cable, played_with, saved_game, saved_text,
+  store_past,
 }
 
 with test_tabs
@@ -137,8 +138,7 @@ test "a finger that's on I’ve got it as the watch runs out does nothing when i
 
 // All that a press could change.
 fn state_of(tab: BrowserTab) -> List<Text> {
-  tab.texts(css("h2, h3, .clamps text, button:enabled"))
-    + [tab.stored(:local, "tower-sway") else "", tab.address()]
+  tab.texts(css("h2, h3, .clamps text, button:enabled")) + [saved_text(tab), tab.address()]
 }
 
 // From a link that's opened over tower 9, this goes through every screen and every dialog.

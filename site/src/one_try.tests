@@ -2,8 +2,9 @@ import random
 import test_tabs { BrowserTab, css, open_tab }
 import ./game { Game }
 import ./helpers {
-  best_cables, click, click_each, finish, forget_past, known_game, learner, lock_cable, open_game,
-  played_with, save_text, saved_game, saved_history, start_over, store_past,
+  best_cables, click, click_each, copy_unheard, finish, forget_past, known_game, learner,
+  lock_cable, open_game, played_with, saved_game, saved_history, start_over, store_game, store_past,
+  tried_key,
 }
 
 with test_tabs
@@ -104,21 +105,14 @@ test "if an earlier page has started a past game's towers again, the notebook ho
   expect tab.texts(css("dialog .total p")) == ["1000 of 1000 points"]
 }
 
-// Gives a tab what another browser has saved, without its hearing of it.
-fn copy_unheard(from: BrowserTab, to: BrowserTab, keys: [Str]) {
-  for key in keys {
-    to.store(:local, key, from.stored(:local, key), is_heard: false)
-  }
-}
-
 test "a tab that missed the try neither starts the link nor gives up a game for it" {
   tab = open_game(known_game())
   lock_cable(tab, 19)
   start_over(tab)
   late = open_tab(link_a, browser: "late")
   is_in_play = each(false, true)
-  if is_in_play { late.store(:local, "tower-sway", save_text(Game(8))) }
-  copy_unheard(tab, late, ["tower-sway-tried"])
+  if is_in_play { store_game(late, Game(8)) }
+  copy_unheard(tab, late, [tried_key])
   click(late, "Start")
   if is_in_play { click(late, "Yes, give it up") }
   expect late.is_visible(refusal) and late.is_visible("Back to my game") == is_in_play
@@ -139,10 +133,10 @@ test "with no room to remember a game, play goes on, and it's remembered once th
 test "a damaged list of tried towers is set aside, and begins again from the notebook" {
   tab = open_tab("/")
   store_past(tab, [played_with(learner)])
-  tab.store(:local, "tower-sway-tried", "[7")
+  tab.store(:local, tried_key, "[7")
   tab.reload()
   forget_past(tab)
-  expect is_refused(tab, link_a) and tab.stored(:local, "tower-sway-tried.unread") == "[7"
+  expect is_refused(tab, link_a) and tab.stored(:local, "{tried_key}.unread") == "[7"
 }
 
 test "new towers are drawn again if the lot falls on ones that have been tried" {

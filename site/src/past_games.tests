@@ -1,8 +1,9 @@
 import random
 import test_tabs { BrowserTab, css, open_tab }
 import ./helpers {
-  best_cables, click, click_each, finish, forget_past, learner, nearly_finished, open_game,
-  open_save, pause, pay_out_cable, played_with, save_text, saved_game, start_over, store_past,
+  best_cables, click, click_each, copy_unheard, finish, forget_past, learner, nearly_finished,
+  open_game, open_save, pause, pay_out_cable, played_with, save_text, saved_game, saved_text,
+  start_over, store_game, store_past,
 }
 
 with test_tabs
@@ -155,7 +156,7 @@ test "Escape declines to forget, and forgetting leaves the game in play and its 
   tab = open_game(played_with(learner[..3]))
   store_past(tab, [played_with(learner)])
   pay_out_cable(tab, 30)
-  before = tab.stored(:local, "tower-sway")
+  before = saved_text(tab)
   click(tab, "Notebook")
   tab.press_in("Forget past games", "enter")
   tab.press("escape")
@@ -166,7 +167,7 @@ test "Escape declines to forget, and forgetting leaves the game in play and its 
   expect tab.has_text(css(".past-games"), "No past games yet.")
   expect tab.count(css("dialog :focus")) == 1 and tab.count(css(".this-game .answer")) == 3
   tab.press("escape")
-  expect tab.stored(:local, "tower-sway") == before and tab.texts(css(".length")) == ["3.0 m"]
+  expect saved_text(tab) == before and tab.texts(css(".length")) == ["3.0 m"]
 }
 
 test "a yes to forgetting doesn't take a game that another tab finished meanwhile" {
@@ -189,10 +190,7 @@ test "a tab that's out of date doesn't bring a forgotten game back" {
   late = open_save(save_text(nearly_finished(best_cables)), browser: "late")
   store_past(late, [played_with(learner)])
   click(late, "Skip to the result")
-  for key in tab.stored_keys(:local) {
-    late.store(:local, key, tab.stored(:local, key), is_heard: false)
-  }
-
+  copy_unheard(tab, late, tab.stored_keys(:local))
   click(late, "See your chart")
   click(late, "Play ten new towers")
   expect listed(late) == []
@@ -202,7 +200,7 @@ test "a game that there was no room for isn't listed, and is forgotten with the 
   tab = open_tab("/")
   finish(tab, learner)
   tab.set_storage_full(true)
-  tab.store(:local, "tower-sway", save_text(played_with(best_cables)))
+  store_game(tab, played_with(best_cables))
   expect listed(tab) == [learners_line]
 
   // While the browser refuses every save, the page doesn't pretend to have forgotten.
@@ -237,7 +235,7 @@ test "whatever two tabs do, both list the games that a plain list would have" {
         model.insert(0, "Game {model.size + 1} {total} {verdict}")
       }
       :give_up => {
-        tab.store(:local, "tower-sway", save_text(nearly_finished(learner)))
+        store_game(tab, nearly_finished(learner))
         start_over(tab)
       }
       :play_again => if tab.count(css(".report")) == 1 { click(tab, "Play ten new towers") }
@@ -255,7 +253,7 @@ test "whatever two tabs do, both list the games that a plain list would have" {
 test "a tab that's still on an earlier game's chart doesn't say that it was left out" {
   tab = open_tab("/")
   finish(tab, learner)
-  tab.store(:local, "tower-sway", save_text(played_with([], seed: 8)), is_heard: false)
+  store_game(tab, played_with([], seed: 8), is_heard: false)
   click(tab, "Notebook")
   expect tab.texts(css(".past-games tbody tr")) == [learners_line]
   expect not tab.has_text(css(".past-games"), "There was no room here")
@@ -269,7 +267,7 @@ test "a yes to forgetting doesn't take a game finished meanwhile that's just lik
   click(tab, "Forget past games")
 
   // Only an earlier page would start the same towers again.
-  other.store(:local, "tower-sway", save_text(played_with([])))
+  store_game(other, played_with([]))
   finish(other, best_cables)
   click(tab, "Yes, forget them")
   expect listed(other) == ["Game 1 Highest 1000 You feel the square root"]

@@ -2,8 +2,8 @@
 import random
 import test_tabs { BrowserTab, css, open_tab }
 import ./helpers {
-  click, learner, leave_tower, lock_cable, nearly_finished, open_game, played_with, save_text,
-  saved_game, saved_history,
+  click, learner, leave_tower, lock_cable, nearly_finished, open_game, played_with, saved_game,
+  saved_history, store_game,
 }
 
 with test_tabs
@@ -33,7 +33,7 @@ test "if it didn't hear of the other tab's lock, it joins at its next move" {
   tab = open_with_refused_lock()
   var other = played_with(learner[..2])
   other.lock(2, 30)
-  tab.store(:local, "tower-sway", save_text(other), is_heard: false)
+  store_game(tab, other, is_heard: false)
   leave_tower(tab)
   expect tab.has_text(css(".panel"), "locked at 3.0 m") and saved_game(tab) == other
   leave_tower(tab)

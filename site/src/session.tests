@@ -1,23 +1,19 @@
 // A tab that's frozen doesn't hear what other tabs save, so it can offer moves that are out of
 // date.
-import test_tabs { BrowserTab, css, open_tab }
+import test_tabs { BrowserTab, css, open_blank_tab, open_tab }
 import ./helpers {
-  best_cables, click, click_each, finish, known_game, learner, leave_tower, lock_cable,
-  nearly_finished, open_game, open_save, pay_out_cable, played_by, played_with, save_text,
-  saved_game, saved_history,
+  best_cables, click, click_each, copy_unheard, fill_storage, finish, known_game, learner,
+  leave_tower, lock_cable, nearly_finished, open_game, open_save, pay_out_cable, played_by,
+  played_with, save_text, saved_game, saved_history, saved_text, store_game,
 }
 
 with test_tabs
-
-fn save_unheard(tab: BrowserTab, played: Game) {
-  tab.store(:local, "tower-sway", save_text(played), is_heard: false)
-}
 
 test "a tab that's out of date joins the game in play, and doesn't start another" {
   is_on_chart = each(false, true)
   tab = if is_on_chart { open_game(played_by(_ => 4.0, seed: 8)) } else { open_tab("/") }
   in_play = played_by(_ => 4.0, towers: 3)
-  save_unheard(tab, in_play)
+  store_game(tab, in_play, is_heard: false)
   click(tab, if is_on_chart { "Play ten new towers" } else { "Start" })
   expect saved_game(tab) == in_play
   expect tab.is_visible("Tower 4 of 10")
@@ -26,7 +22,7 @@ test "a tab that's out of date joins the game in play, and doesn't start another
 test "a tab that's out of date can't lock its cable for another game's tower" {
   tab = open_game(known_game())
   pay_out_cable(tab, 36)
-  save_unheard(tab, Game(8))
+  store_game(tab, Game(8), is_heard: false)
   click(tab, "Lock the cable")
   expect saved_game(tab) == Game(8)
   expect tab.is_visible("Feel its rhythm")
@@ -37,34 +33,28 @@ test "a tab that's out of date can't change a locked cable" {
   pay_out_cable(tab, 36)
   var locked = known_game()
   locked.lock(0, 20)
-  save_unheard(tab, locked)
+  store_game(tab, locked, is_heard: false)
   click(tab, "Lock the cable")
   expect saved_game(tab) == locked
   expect tab.has_text(css(".panel"), "locked at 2.0 m")
 }
 
-fn saved_text(tab: BrowserTab) -> Text {
-  tab.stored(:local, "tower-sway") else panic("nothing is saved")
-}
-
-// Opens a game that the page has just started, in a Chromium where another page of the same site
-// has taken every byte that's left. It's a second browser because the first now has a key of Stet's
-// own, which a test can't measure.
-fn open_with_no_room() -> BrowserTab {
-  first = open_tab("/")
-  click(first, "Start")
-  text = saved_text(first)
-  first.close()
-  tab = open_save(text, browser: "full")
-
-  // Only Chromium has a real limit, and asking for a box moves the test there.
-  _ = tab.bounding_box(css("main"))
-  tab.store(:local, "x", "x".repeat(5 * 1024 * 1024 - "x".size - "tower-sway".size - text.size))
+// Opens a save in a browser of its own, where only this many characters are left.
+fn open_with_room(characters: Int, text: Str) -> BrowserTab {
+  tab = open_blank_tab(browser: "crowded")
+  tab.store(:local, helpers.game_key, text)
+  fill_storage(tab, leaving: characters)
+  tab.visit("/")
+  tab.set_frame_rate(2)
   tab
 }
 
 test "a reload doesn't reopen a tower that was locked after storage filled up" {
-  tab = open_with_no_room()
+  first = open_tab("/")
+  click(first, "Start")
+  text = saved_text(first)
+  first.close()
+  tab = open_with_room(0, text)
   lock_cable(tab, 20)
   click(tab, "Skip to the result")
   tab.reload()
@@ -91,7 +81,7 @@ test "after the first save, none needs more room than the one before it" {
   }
 
   expect sizes == sizes.sorted().reversed()
-  expect tab.stored_keys(:local) == ["tower-sway", "tower-sway-history", "tower-sway-tried"]
+  expect tab.stored_keys(:local) == [helpers.game_key, helpers.history_key, helpers.tried_key]
 }
 
 test "every game's save is the same size, and reads back" (seed: Int, length: u8, towers: u8) {
@@ -123,7 +113,7 @@ test "a yes to starting over doesn't throw away a game that the player wasn't as
   tab = open_game(played_by(_ => 4.0, seed: 8))
   in_play = played_by(_ => 4.0, towers: 3)
   click(tab, "Start over")
-  tab.store(:local, "tower-sway", save_text(in_play), is_heard: is_heard)
+  store_game(tab, in_play, is_heard: is_heard)
   click(tab, "Yes, start over")
   expect tab.is_visible("Tower 4 of 10")
   expect saved_game(tab) == in_play
@@ -147,7 +137,7 @@ test "whatever is pressed in a tab that's out of date, the saved game stays as i
   if each(false, true) { in_play.lock(reached, 40) }
 
   tab = open_game(seen)
-  save_unheard(tab, in_play)
+  store_game(tab, in_play, is_heard: false)
   click_each(tab, presses)
   expect tab.is_visible("Tower {reached + 1} of 10")
   expect saved_game(tab) == in_play
@@ -173,10 +163,7 @@ test "a tab that's out of date doesn't keep a game again, whatever the other tab
 
   late = open_save(save_text(nearly_finished(learner)), browser: "late")
   click(late, "Skip to the result")
-  for key in first.stored_keys(:local) {
-    late.store(:local, key, first.stored(:local, key), is_heard: false)
-  }
-
+  copy_unheard(first, late, first.stored_keys(:local))
   click(late, "See your chart")
   expect not late.is_visible(no_room)
   late.reload()
@@ -186,34 +173,20 @@ test "a tab that's out of date doesn't keep a game again, whatever the other tab
 test "a game that the old page finishes in another tab is kept before it's replaced" {
   is_heard = each(false, true)
   tab = open_tab("/")
-  tab.store(:local, "tower-sway", save_text(played_with(learner)), is_heard: is_heard)
+  store_game(tab, played_with(learner), is_heard: is_heard)
   click(tab, if is_heard { "Play ten new towers" } else { "Start" })
   expect saved_history(tab).games == [played_with(learner)] and saved_game(tab).at == 0
 }
 
 test "damaged past games are set aside, and the game in play goes on" {
   tab = open_game(known_game())
-  tab.store(:local, "tower-sway-history", `{"games":[7]}`)
+  tab.store(:local, helpers.history_key, `{"games":[7]}`)
   tab.reload()
   lock_cable(tab, 20)
   expect saved_game(tab).cables == [20]
   finish(tab, learner)
   expect saved_history(tab).games == [played_with(learner)]
-  expect tab.stored(:local, "tower-sway-history.unread") == `{"games":[7]}`
-}
-
-// Opens a save in a Chromium where another page of the same site has left only this many bytes,
-// less about 100 for the key that Stet adds at a page's first save.
-fn open_with_room(bytes: Int, text: Str) -> BrowserTab {
-  tab = open_tab("/")
-  _ = tab.bounding_box(css("main"))
-  click(tab, "Start")
-  tab.store(:local, "tower-sway", text)
-  used = "x".size + "tower-sway".size + text.size
-  tab.store(:local, "x", "x".repeat(5 * 1024 * 1024 - used - bytes))
-  tab.reload()
-  tab.set_frame_rate(2)
-  tab
+  expect tab.stored(:local, "{helpers.history_key}.unread") == `{"games":[7]}`
 }
 
 test "with no room for a past game, the page says so, and the next game's locks are still saved" {
@@ -235,7 +208,7 @@ test "a past game doesn't take the room that a save from before the padding need
   var history = History()
   history.follow(played_with(learner))
   text = save_text(played_with(learner))
-  needed = "tower-sway-history".size + json.encode(history).size + save_size - text.size
+  needed = helpers.history_key.size + json.encode(history).size + save_size - text.size
 
   // Either way there's room for the past game by itself, since the save has over 400 bytes to grow.
   has_room = each(false, true)
@@ -252,7 +225,7 @@ test "a game that didn't fit is kept once there's room, and the earlier ones are
   tab = open_tab("/")
   finish(tab, best_cables)
   tab.set_storage_full(true)
-  save_unheard(tab, played_with(learner))
+  store_game(tab, played_with(learner), is_heard: false)
   tab.reload()
   expect tab.is_visible(no_room) and saved_history(tab).games == [played_with(best_cables)]
   tab.set_storage_full(false)
