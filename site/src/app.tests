@@ -1,8 +1,8 @@
 import sim { always }
 import test_tabs { becomes_true, css, open_tab, role, wait }
 import ./helpers {
-  click, game_key, known_game, leave_tower, lock_cable, lock_first_tower, open_game, played_by,
-  saved_game, start_over, store_game, weights_are_still,
+  click, click_at_once, game_key, known_game, leave_tower, lock_cable, lock_first_tower, open_game,
+  played_by, saved_game, start_over, store_game, weights_are_still,
 }
 
 with test_tabs
@@ -134,13 +134,13 @@ test "when a watch or a storm runs out, no button that appears takes a press at 
   expect becomes_true(20s, () => tab.count(css(".panel footer button")) == 2)
   heading = tab.texts(css(".panel h3"))
   for _ in 0..3 {
-    if tab.is_enabled(button) { tab.click(button) }
+    if tab.is_enabled(button) { click_at_once(tab, button) }
     expect tab.texts(css(".panel h3")) == heading
     wait(250ms)
   }
 
   // A player who has had time to see it can press it.
-  tab.click(button)
+  click_at_once(tab, button)
   expect tab.texts(css(".panel h3")) != heading
 }
 

@@ -1,5 +1,5 @@
 import test_tabs { css, open_blank_tab, open_tab }
-import ./helpers { learner, open_game, played_with, saved_game }
+import ./helpers { click, learner, open_game, played_with, saved_game }
 
 with test_tabs
 
@@ -10,7 +10,7 @@ test "a link that's cut short anywhere says so, over the usual first screen" {
   set_time_limit(120s)
   tab = open_tab(whole[..each(2..whole.size)])
   expect tab.is_visible(notice) and tab.is_visible("Every tower sways to its own beat.")
-  tab.click("Start")
+  click(tab, "Start")
   expect tab.is_visible("Tower 1 of 10") and not tab.is_visible(notice) and tab.address() == "/"
   tab.reload()
   expect saved_game(tab).seed != 123_456_789 and not tab.is_visible(notice)
@@ -28,7 +28,7 @@ test "a broken link leaves a game in play or a closing screen as it is" {
   tab.close()
   linked = open_tab("/#towers=8x1")
   expect linked.is_visible(notice) and linked.texts(css("header, .screen")) == usual
-  linked.click("Dismiss")
+  click(linked, "Dismiss")
   linked.reload()
   expect not linked.is_visible(notice) and saved_game(linked) == played
 }

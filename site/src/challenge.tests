@@ -1,8 +1,5 @@
 import test_tabs { BrowserTab, css, open_tab }
-import ./helpers {
-  best_cables, click, click_each, finish, known_game, learner, open_game, open_save, pause, play,
-  played_with, save_text, saved_game, store_game,
-}
+import ./helpers { best_cables, click, click_each, finish, known_game, learner, open_game, open_save, pause, play, played_with, save_text, saved_game, store_game }
 
 with test_tabs
 

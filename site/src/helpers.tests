@@ -32,6 +32,10 @@ pub fn click(tab: BrowserTab, target: Str) {
   tab.click(target)
 }
 
+// For a test that means its haste, or that counts the time. Tests use this or `click`, and never
+// `tab.click` itself.
+pub fn click_at_once(tab: BrowserTab, target: Str) { tab.click(target) }
+
 // Clicks each of these labels in turn. They're separated by "|".
 pub fn click_each(tab: BrowserTab, labels: Str) {
   for label in labels.split('|') { click(tab, label) }

@@ -1,7 +1,7 @@
 import test_tabs { BrowserTab, css, open_tab, wait }
 import ./helpers {
-  best_cables, click, known_game, learner, lock_cable, lock_first_tower, moved_by, number_in,
-  open_game, pay_out_cable, played_with,
+  best_cables, click, click_at_once, known_game, learner, lock_cable, lock_first_tower, moved_by,
+  number_in, open_game, pay_out_cable, played_with,
 }
 
 with test_tabs
@@ -56,7 +56,7 @@ test "this game says so when it's empty" {
 test "a watch waits while the notebook is open" {
   tab = open_game(known_game())
   wait(1s)
-  tab.click("Notebook")
+  click_at_once(tab, "Notebook")
   (watched, lean) = (number_in(tab, "progress", "value"), moved_by(tab, ".roof"))
   wait(1m)
   click(tab, "Close")
@@ -70,7 +70,7 @@ test "a watch waits while the notebook is open" {
 test "a storm waits while the notebook is open" {
   tab = lock_first_tower(70)
   wait(1s)
-  tab.click("Notebook")
+  click_at_once(tab, "Notebook")
   lean = moved_by(tab, ".bare .roof")
   wait(1m)
   tab.press("escape")

@@ -1,9 +1,6 @@
 // One press takes one step, and a cable only changes or locks when the player meant it to.
 import test_tabs { BrowserTab, becomes_true, css, wait }
-import ./helpers {
-  click, known_game, learner, open_game, pause, pay_out_cable, played_with, saved_game, saved_text,
-  store_past,
-}
+import ./helpers { click, click_at_once, known_game, learner, open_game, pause, pay_out_cable, played_with, saved_game, saved_text, store_past }
 
 with test_tabs
 
@@ -114,8 +111,8 @@ test "a double click on giving a game up doesn't skip the first watch" {
 
 test "straight after a new screen, quick presses on Shorter, Longer and the arrow keys all count" {
   tab = open_game(known_game())
-  tab.click("I’ve got it")
-  for label in ["Longer", "Longer", "Longer", "Shorter"] { tab.click(label) }
+  click(tab, "I’ve got it")
+  for label in ["Longer", "Longer", "Longer", "Shorter"] { click_at_once(tab, label) }
   tab.double_click("Longer")
   expect tab.texts(css(".length")) == ["1.1 m"]
   tab.press_in("Watch again", "enter")

@@ -1,11 +1,7 @@
 import random
 import test_tabs { BrowserTab, css, open_tab }
 import ./game { Game }
-import ./helpers {
-  best_cables, click, click_each, copy_unheard, finish, forget_past, known_game, learner,
-  lock_cable, open_game, played_with, saved_game, saved_history, start_over, store_game, store_past,
-  tried_key,
-}
+import ./helpers { best_cables, click, click_each, copy_unheard, finish, forget_past, known_game, learner, lock_cable, open_game, played_with, saved_game, saved_history, start_over, store_game, store_past, tried_key }
 
 with test_tabs
 

@@ -1,10 +1,6 @@
 import random
 import test_tabs { BrowserTab, css, open_tab }
-import ./helpers {
-  best_cables, click, click_each, copy_unheard, finish, forget_past, learner, nearly_finished,
-  open_game, open_save, pause, pay_out_cable, played_with, save_text, saved_game, saved_text,
-  start_over, store_game, store_past,
-}
+import ./helpers { best_cables, click, click_each, copy_unheard, finish, forget_past, learner, nearly_finished, open_game, open_save, pause, pay_out_cable, played_with, save_text, saved_game, saved_text, start_over, store_game, store_past }
 
 with test_tabs
 

@@ -1,10 +1,7 @@
 // What becomes of a move that the browser refused to save.
 import random
 import test_tabs { BrowserTab, css, open_tab }
-import ./helpers {
-  click, learner, leave_tower, lock_cable, nearly_finished, open_game, played_with, saved_game,
-  saved_history, store_game,
-}
+import ./helpers { click, learner, leave_tower, lock_cable, nearly_finished, open_game, played_with, saved_game, saved_history, store_game }
 
 with test_tabs
 

@@ -1,5 +1,5 @@
 import test_tabs { css }
-import ./helpers { learner, open_game, played_by, played_with }
+import ./helpers { click, learner, open_game, played_by, played_with }
 import ./timing
 
 with test_tabs
@@ -43,7 +43,7 @@ test "the table and the totals count a single miss" {
     == ["1", "The Needle", "3.8 s", "7.0 m", "3.6 m", "26%", "36"]
   expect tab.texts(css(".total > *"))
     == ["936 of 1000 points", "436 on the first five towers, 500 on the last five"]
-  tab.click("Sway")
+  click(tab, "Sway")
   expect tab.texts(css("tbody tr:first-child > *"))[1] == "Empire Steps"
 }
 

@@ -4,7 +4,7 @@
 import json { Json }
 import test_tabs { BrowserTab, css, open_tab, wait }
 import ./game { Game }
-import ./helpers { open_save, pause, played_by, save_text }
+import ./helpers { click, click_at_once, open_save, pause, played_by, save_text }
 import ./tower { Tower }
 
 with test_tabs
@@ -78,12 +78,18 @@ fn open_both(played: Game) -> (BrowserTab, BrowserTab) {
   (open_save(save_text(played)), open_save(save_text(with_other_secrets(played)), browser: "other"))
 }
 
+// Both get the click at the same moment, so that their clocks stay alike.
+fn click_both(tab: BrowserTab, other: BrowserTab, target: Str) {
+  pause()
+  for shown in [tab, other] { click_at_once(shown, target) }
+}
+
 test "while cable is paid out, the page is the same whatever the best cable and the result are" {
   set_time_limit(480s)
   played = played_by(_ => 4.0, towers: 5)
   bests = [played, with_other_secrets(played)].map(game => game.towers[5].best_cable())
   (tab, other) = open_both(played)
-  for shown in [tab, other] { shown.click("I’ve got it") }
+  click_both(tab, other, "I’ve got it")
   expect differences(tab, other) == []
   for cable in [bests[0], bests[1], 130] {
     for shown in [tab, other] { shown.type("Cable length", "{cable}") }
@@ -92,11 +98,7 @@ test "while cable is paid out, the page is the same whatever the best cable and 
   }
 
   // The same comparison does see the secrets once they're out.
-  for label in ["Lock the cable", "Skip to the result"] {
-    pause()
-    for shown in [tab, other] { shown.click(label) }
-  }
-
+  for label in ["Lock the cable", "Skip to the result"] { click_both(tab, other, label) }
   expect differences(tab, other).any(line => line.contains("Best cable"))
 }
 
@@ -113,13 +115,9 @@ test "while a tower is watched, only its lean depends on its period" {
     }
 
     if is_again { break }
-    for shown in [tab, other] {
-      shown.click("I’ve got it")
-      shown.type("Cable length", "36")
-    }
-
-    pause()
-    for shown in [tab, other] { shown.click("Watch again") }
+    click_both(tab, other, "I’ve got it")
+    for shown in [tab, other] { shown.type("Cable length", "36") }
+    click_both(tab, other, "Watch again")
   }
 }
 
@@ -138,7 +136,7 @@ test "one tower's storm and result say nothing about the towers to come" {
   (tab, other) = open_both(played)
   wait(1s)
   expect differences(tab, other) == []
-  for shown in [tab, other] { shown.click("Skip to the result") }
+  click_both(tab, other, "Skip to the result")
   expect differences(tab, other) == []
 }
 
@@ -155,7 +153,7 @@ test "the notebook says nothing about a tower that hasn't been left, even once i
   var shown = List<List<Text>>()
   for index, game in games {
     tab = open_save(save_text(game), browser: "browser {index}")
-    tab.click("Notebook")
+    click(tab, "Notebook")
 
     // Each of the data table's ids ends in a random UUID.
     lines = markup(tab, "dialog", attribute_names())

@@ -1,11 +1,7 @@
 // A tab that's frozen doesn't hear what other tabs save, so it can offer moves that are out of
 // date.
 import test_tabs { BrowserTab, css, open_blank_tab, open_tab }
-import ./helpers {
-  best_cables, click, click_each, copy_unheard, fill_storage, finish, known_game, learner,
-  leave_tower, lock_cable, nearly_finished, open_game, open_save, pay_out_cable, played_by,
-  played_with, save_text, saved_game, saved_history, saved_text, store_game,
-}
+import ./helpers { best_cables, click, click_each, copy_unheard, fill_storage, finish, known_game, learner, leave_tower, lock_cable, nearly_finished, open_game, open_save, pay_out_cable, played_by, played_with, save_text, saved_game, saved_history, saved_text, store_game }
 
 with test_tabs
 

@@ -2,10 +2,7 @@
 // seconds and solved by the Runge-Kutta method.
 import sim { always }
 import test_tabs { BrowserTab, becomes_true, css, open_tab, wait }
-import ./helpers {
-  click, known_game, lock_cable, lock_first_tower, moved_by, number_in, open_game, pay_out_cable,
-  weights_are_still,
-}
+import ./helpers { click, known_game, lock_cable, lock_first_tower, moved_by, number_in, open_game, pay_out_cable, weights_are_still }
 
 with test_tabs
 
