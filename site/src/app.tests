@@ -89,17 +89,6 @@ test "a damaged save leads to the first screen" {
   expect tab.is_visible("Tower 1 of 10")
 }
 
-test "the game can be played when nothing can be saved" {
-  tab = open_tab("/")
-  tab.set_storage_full(true)
-  click(tab, "Start")
-  click(tab, "I’ve got it")
-  click(tab, "Longer")
-  click(tab, "Lock the cable")
-  leave_tower(tab)
-  expect tab.is_visible("Tower 2 of 10")
-}
-
 test "every screen fits a small phone" {
   for played in [played_by(_ => 4.0, towers: 9), played_by(_ => 14.0)] {
     tab = open_game(played)

@@ -13,6 +13,10 @@ pub const tried_key = "tower-sway-tried"
 // The Needle, which has a 15 m shaft.
 pub fn known_game() -> Game { Game(7) }
 
+// The known game's link, and one whose game begins with Harbor Blade.
+pub const link_a = "/#towers=7x17"
+pub const link_b = "/#towers=8x18"
+
 pub fn open_game(played: Game) -> BrowserTab { open_save(save_text(played)) }
 
 pub fn open_save(text: Str, browser: Str = "tab") -> BrowserTab {
@@ -72,6 +76,23 @@ pub fn forget_past(tab: BrowserTab) {
   click_each(tab, "Notebook|Forget past games|Yes, forget them|Close")
 }
 
+// Opens the notebook, reads its past games and closes it.
+pub fn listed_past(tab: BrowserTab) -> List<Text> {
+  click(tab, "Notebook")
+  lines = tab.texts(css(".past-games tbody tr"))
+  expect tab.has_text(css(".past-games"), "No past games yet.") == lines.is_empty()
+  click(tab, "Close")
+  lines
+}
+
+pub const refusal = "These towers have already been played in this browser."
+
+// Opens a link, and says whether its towers are refused.
+pub fn is_refused(tab: BrowserTab, sent: Str) -> Bool {
+  tab.visit(sent)
+  tab.is_visible(refusal) and not tab.is_visible("Start")
+}
+
 pub fn number_in(tab: BrowserTab, selector: Str, attribute: Str) -> F64 {
   tab.attribute(css(selector), attribute)?.to_float() else panic("{selector} has no {attribute}")
 }
@@ -113,6 +134,11 @@ pub fn played_by(meters_for: fn(F64) -> F64, seed: Int = 7, towers: Int = 10) ->
 // The known game's best cables, and those of a player who thinks in straight lines for five towers.
 pub const best_cables: List<Int> = [36, 55, 10, 44, 25, 102, 19, 84, 62, 108]
 pub const learner: List<Int> = [19, 24, 10, 21, 16, 102, 19, 84, 62, 108]
+
+// How the notebook lists that player's game, when it's the only one.
+pub const learners_line = "Game 1 Highest 733 You caught on at tower 6"
+
+pub const no_room_notice = "Your browser has no room to keep this game in the notebook."
 
 // Locks these cables, in tenths of a meter, and leaves each of their towers.
 pub fn played_with(cables: [Int], seed: Int = 7) -> Game {

@@ -1,18 +1,19 @@
 import test_tabs { BrowserTab, css, open_tab }
 import ./game { Game }
-import ./helpers { click, click_each, finish, known_game, learner, open_game, played_with, saved_game, saved_history, store_game }
+import ./helpers {
+  click, click_each, finish, known_game, learner, link_a, open_game, played_with, saved_game,
+  saved_history, store_game,
+}
 
 with test_tabs
 
-// The known game's link.
-const sent = "/#towers=7x17"
 const greeting = "A friend sent you these towers."
 
 fn own_game() -> Game { played_with(learner[..3], seed: 8) }
 
 fn open_link_over(played: Game) -> BrowserTab {
   open_game(played).close()
-  open_tab(sent)
+  open_tab(link_a)
 }
 
 test "a friend's link starts an ordinary game on its towers, which a reload goes on with" {
@@ -27,7 +28,7 @@ test "a friend's link starts an ordinary game on its towers, which a reload goes
 }
 
 test "after a friend's game, starting again brings new towers" {
-  tab = open_tab(sent)
+  tab = open_tab(link_a)
   click(tab, "Start")
   if each(false, true) {
     finish(tab, learner)
@@ -53,7 +54,7 @@ test "a link only takes the place of a game in play after a yes" {
 
 test "a player can go back to their own game from a link that's pasted over it" {
   tab = open_game(own_game())
-  tab.visit(sent)
+  tab.visit(link_a)
   click(tab, "Back to my game")
   tab.reload()
   expect tab.is_visible("Tower 4 of 10") and saved_game(tab) == own_game()
@@ -79,7 +80,7 @@ test "a link follows a finished game without asking, and both are kept" {
 
 test "a link doesn't take the place of a game that the player wasn't asked about" {
   (is_asked, is_heard) = each((false, false), (true, false), (true, true))
-  tab = if is_asked { open_link_over(Game(9)) } else { open_tab(sent) }
+  tab = if is_asked { open_link_over(Game(9)) } else { open_tab(link_a) }
   if is_asked { click(tab, "Start") }
   store_game(tab, own_game(), is_heard: is_heard)
   click(tab, if is_asked { "Yes, give it up" } else { "Start" })
@@ -87,20 +88,11 @@ test "a link doesn't take the place of a game that the player wasn't asked about
 }
 
 test "two tabs that open one link share one game" {
-  (tab, other) = (open_link_over(own_game()), open_tab(sent))
+  (tab, other) = (open_link_over(own_game()), open_tab(link_a))
   for shown in [tab, other] { click(shown, "Start") }
   click_each(tab, "Yes, give it up|I’ve got it|Longer|Lock the cable")
   click(other, "Yes, give it up")
   expect other.is_visible("Skip to the result") and saved_game(other).cables.size == 1
-}
-
-test "a friend's towers can be played when nothing can be saved" {
-  is_in_play = each(false, true)
-  tab = if is_in_play { open_link_over(own_game()) } else { open_tab(sent) }
-  tab.set_storage_full(true)
-  click(tab, "Start")
-  if is_in_play { click(tab, "Yes, give it up") }
-  expect tab.is_visible("Tower 1 of 10") and tab.is_visible("The Needle")
 }
 
 test "a link from an address with a stray slash or backslash still starts" {

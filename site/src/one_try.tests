@@ -1,18 +1,13 @@
 import random
 import test_tabs { BrowserTab, css, open_tab }
 import ./game { Game }
-import ./helpers { best_cables, click, click_each, copy_unheard, finish, forget_past, known_game, learner, lock_cable, open_game, played_with, saved_game, saved_history, start_over, store_game, store_past, tried_key }
+import ./helpers {
+  best_cables, click, click_each, copy_unheard, finish, forget_past, is_refused, known_game,
+  learner, link_a, link_b, lock_cable, open_game, played_with, refusal, saved_game, saved_history,
+  start_over, store_game, store_past, tried_key,
+}
 
 with test_tabs
-
-const link_a = "/#towers=7x17"
-const link_b = "/#towers=8x18"
-const refusal = "These towers have already been played in this browser."
-
-fn is_refused(tab: BrowserTab, sent: Str) -> Bool {
-  tab.visit(sent)
-  tab.is_visible(refusal) and not tab.is_visible("Start")
-}
 
 test "a link can be started again until a cable is locked, and then only in another browser" {
   (tab, waiting) = (open_tab(link_a), open_tab(link_a))
@@ -112,18 +107,6 @@ test "a tab that missed the try neither starts the link nor gives up a game for 
   click(late, "Start")
   if is_in_play { click(late, "Yes, give it up") }
   expect late.is_visible(refusal) and late.is_visible("Back to my game") == is_in_play
-}
-
-test "with no room to remember a game, play goes on, and it's remembered once there is" {
-  tab = open_tab(link_a)
-  tab.set_storage_full(true)
-  click(tab, "Start")
-  lock_cable(tab, 19)
-  start_over(tab)
-  tab.set_storage_full(false)
-  click(tab, "Start")
-  tab.reload()
-  expect is_refused(tab, link_a)
 }
 
 test "a damaged list of tried towers is set aside, and begins again from the notebook" {

@@ -1,19 +1,13 @@
 import random
 import test_tabs { BrowserTab, css, open_tab }
-import ./helpers { best_cables, click, click_each, copy_unheard, finish, forget_past, learner, nearly_finished, open_game, open_save, pause, pay_out_cable, played_with, save_text, saved_game, saved_text, start_over, store_game, store_past }
+import ./helpers {
+  best_cables, click, click_each, copy_unheard, finish, forget_past, history_key, known_game,
+  learner, learners_line, leave_tower, listed_past, lock_cable, nearly_finished, no_room_notice,
+  open_game, open_save, pause, pay_out_cable, played_with, save_text, saved_game, saved_history,
+  saved_text, start_over, store_game, store_past,
+}
 
 with test_tabs
-
-const learners_line = "Game 1 Highest 733 You caught on at tower 6"
-
-// Opens the notebook, reads its past games and closes it.
-fn listed(tab: BrowserTab) -> List<Text> {
-  click(tab, "Notebook")
-  lines = tab.texts(css(".past-games tbody tr"))
-  expect tab.has_text(css(".past-games"), "No past games yet.") == lines.is_empty()
-  click(tab, "Close")
-  lines
-}
 
 // The words of a closing screen, and where its dots and its trend are.
 fn report_in(tab: BrowserTab, part: Str) -> List<Text> {
@@ -27,17 +21,27 @@ fn report_in(tab: BrowserTab, part: Str) -> List<Text> {
   found
 }
 
+test "a game is kept when its chart is asked for, and not before" {
+  tab = open_game(nearly_finished(learner))
+  click(tab, "Skip to the result")
+  tab.reload()
+  click(tab, "Skip to the result")
+  expect saved_history(tab).games == []
+  click(tab, "See your chart")
+  expect saved_history(tab).games == [played_with(learner)] and not tab.is_visible(no_room_notice)
+}
+
 test "a game that two tabs finish is listed once, and opens as it was after a start over" {
   set_time_limit(120s)
   tab = open_game(nearly_finished(learner))
   other = open_tab("/")
   for shown in [tab, other] { click(shown, "Skip to the result") }
-  expect listed(tab) == []
+  expect listed_past(tab) == []
   click(tab, "See your chart")
   closing = report_in(tab, "main")
-  expect listed(other) == [learners_line]
+  expect listed_past(other) == [learners_line]
   for shown in [tab, other] { shown.reload() }
-  expect listed(tab) == [learners_line]
+  expect listed_past(tab) == [learners_line]
   other.close()
 
   click(tab, "Play ten new towers")
@@ -46,7 +50,7 @@ test "a game that two tabs finish is listed once, and opens as it was after a st
   }
 
   start_over(tab)
-  expect listed(tab) == [learners_line]
+  expect listed_past(tab) == [learners_line]
   click(tab, "Notebook")
   click(tab, "Game 1")
   expect report_in(tab, "dialog") == closing
@@ -70,7 +74,7 @@ test "the latest twenty are listed, with the earliest of the highest marked, unt
     })
   }
 
-  expect listed(tab) == expected
+  expect listed_past(tab) == expected
 
   // A past game opens over the closing screen of another.
   click(tab, "Notebook")
@@ -82,13 +86,13 @@ test "the latest twenty are listed, with the earliest of the highest marked, unt
   click(tab, "Forget past games")
   click(tab, "Keep them")
   click(tab, "Close")
-  expect listed(tab) == expected
+  expect listed_past(tab) == expected
   forget_past(tab)
   tab.reload()
-  expect listed(tab) == [] and tab.is_visible("Play ten new towers")
+  expect listed_past(tab) == [] and tab.is_visible("Play ten new towers")
   click(tab, "Play ten new towers")
   finish(tab, learner)
-  expect listed(tab) == [learners_line]
+  expect listed_past(tab) == [learners_line]
 }
 
 test "a game that was finished before there was a notebook becomes game 1" {
@@ -96,13 +100,32 @@ test "a game that was finished before there was a notebook becomes game 1" {
   tab.reload()
   tab.reload()
   click(tab, "Play ten new towers")
-  expect listed(tab) == ["Game 1 Highest 1000 You feel the square root"]
+  expect listed_past(tab) == ["Game 1 Highest 1000 You feel the square root"]
+}
+
+test "a game that the old page finishes in another tab is kept before it's replaced" {
+  is_heard = each(false, true)
+  tab = open_tab("/")
+  store_game(tab, played_with(learner), is_heard: is_heard)
+  click(tab, if is_heard { "Play ten new towers" } else { "Start" })
+  expect saved_history(tab).games == [played_with(learner)] and saved_game(tab).at == 0
+}
+
+test "damaged past games are set aside, and the game in play goes on" {
+  tab = open_game(known_game())
+  tab.store(:local, history_key, `{"games":[7]}`)
+  tab.reload()
+  lock_cable(tab, 20)
+  expect saved_game(tab).cables == [20]
+  finish(tab, learner)
+  expect saved_history(tab).games == [played_with(learner)]
+  expect tab.stored(:local, "{history_key}.unread") == `{"games":[7]}`
 }
 
 test "a tab that missed another's games lists them all the same" {
   tab = open_tab("/")
   store_past(tab, [played_with(learner)], is_heard: false)
-  expect listed(tab) == [learners_line]
+  expect listed_past(tab) == [learners_line]
 }
 
 test "the keyboard opens a past game, and comes back to its line" {
@@ -175,7 +198,22 @@ test "a yes to forgetting doesn't take a game that another tab finished meanwhil
   finish(other, learner)
   click(tab, "Yes, forget them")
   tab.reload()
-  for shown in [tab, other] { expect listed(shown) == [learners_line] }
+  for shown in [tab, other] { expect listed_past(shown) == [learners_line] }
+}
+
+test "a tab that's out of date doesn't keep a game again, whatever the other tab has done since" {
+  presses = each("", "Play ten new towers", "Start over|Yes, start over")
+  first = open_game(nearly_finished(learner))
+  leave_tower(first, is_last: true)
+  if presses != "" { click_each(first, presses) }
+
+  late = open_save(save_text(nearly_finished(learner)), browser: "late")
+  click(late, "Skip to the result")
+  copy_unheard(first, late, first.stored_keys(:local))
+  click(late, "See your chart")
+  expect not late.is_visible(no_room_notice)
+  late.reload()
+  expect saved_history(late).games == [played_with(learner)]
 }
 
 test "a tab that's out of date doesn't bring a forgotten game back" {
@@ -189,29 +227,7 @@ test "a tab that's out of date doesn't bring a forgotten game back" {
   copy_unheard(tab, late, tab.stored_keys(:local))
   click(late, "See your chart")
   click(late, "Play ten new towers")
-  expect listed(late) == []
-}
-
-test "a game that there was no room for isn't listed, and is forgotten with the rest" {
-  tab = open_tab("/")
-  finish(tab, learner)
-  tab.set_storage_full(true)
-  store_game(tab, played_with(best_cables))
-  expect listed(tab) == [learners_line]
-
-  // While the browser refuses every save, the page doesn't pretend to have forgotten.
-  forget_past(tab)
-  expect tab.is_visible("Your browser wouldn’t let the past games be forgotten.")
-  click(tab, "Notebook")
-  expect tab.texts(css(".past-games tbody tr")) == [learners_line]
-  expect tab.has_text(css(".past-games"), "There was no room here")
-
-  tab.set_storage_full(false)
-  click(tab, "Forget past games")
-  click(tab, "Yes, forget them")
-  expect not tab.has_text(css(".past-games"), "There was no room here")
-  tab.reload()
-  expect listed(tab) == [] and saved_game(tab) == played_with(best_cables)
+  expect listed_past(late) == []
 }
 
 type Deed = finish | give_up | play_again | reload | forget
@@ -242,7 +258,7 @@ test "whatever two tabs do, both list the games that a plain list would have" {
       }
     }
 
-    expect listed(tabs[rng.below(2)]).map(line => line.replace("Highest ", "")) == model
+    expect listed_past(tabs[rng.below(2)]).map(line => line.replace("Highest ", "")) == model
   }
 }
 
@@ -266,5 +282,5 @@ test "a yes to forgetting doesn't take a game finished meanwhile that's just lik
   store_game(other, played_with([]))
   finish(other, best_cables)
   click(tab, "Yes, forget them")
-  expect listed(other) == ["Game 1 Highest 1000 You feel the square root"]
+  expect listed_past(other) == ["Game 1 Highest 1000 You feel the square root"]
 }

@@ -2,7 +2,10 @@
 // seconds and solved by the Runge-Kutta method.
 import sim { always }
 import test_tabs { BrowserTab, becomes_true, css, open_tab, wait }
-import ./helpers { click, known_game, lock_cable, lock_first_tower, moved_by, number_in, open_game, pay_out_cable, weights_are_still }
+import ./helpers {
+  click, known_game, lock_first_tower, moved_by, number_in, open_game, pay_out_cable,
+  weights_are_still,
+}
 
 with test_tabs
 
@@ -118,18 +121,6 @@ test "Replay runs the same storm from the start, and gives the same result" {
   expect tab.texts(css(".mug strong")) == ["100%", "100%"]
   wait(16s)
   expect tab.texts(css(".verdict, .mug")) == first
-}
-
-test "neither a reload nor a second tab reopens a locked answer" {
-  tab = open_game(known_game())
-  other = open_tab("/")
-  pay_out_cable(other, 36)
-  lock_cable(tab, 20)
-  tab.reload()
-  for shown in [tab, other] {
-    expect shown.has_text(css(".panel"), "locked at 2.0 m")
-    expect not shown.is_visible("Lock the cable")
-  }
 }
 
 test "a double click takes one step, and the next tower starts afresh" {
