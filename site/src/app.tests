@@ -1,8 +1,8 @@
 import sim { always }
 import test_tabs { becomes_true, css, open_tab, role, wait }
 import ./helpers {
-  click, click_at_once, game_key, known_game, leave_tower, lock_cable, lock_first_tower, open_game,
-  played_by, saved_game, start_over, store_game, weights_are_still,
+  click, game_key, known_game, leave_tower, lock_cable, lock_first_tower, open_game, played_by,
+  saved_game, start_over, store_game, weights_are_still,
 }
 
 with test_tabs
@@ -111,26 +111,6 @@ test "whatever is pressed, a weight that can still be locked never swings" {
     () => tab.count(css(".clamps")) == 0 or weights_are_still(tab),
     () => tab.run_random_steps(80),
   )
-}
-
-test "when a watch or a storm runs out, no button that appears takes a press at once" {
-  is_storm = each(false, true)
-  button = css(each(".panel footer button:first-child", ".panel footer button:last-child"))
-  tab = open_game(known_game())
-  click(tab, "I’ve got it")
-  click(tab, "Longer")
-  click(tab, if is_storm { "Lock the cable" } else { "Watch again" })
-  expect becomes_true(20s, () => tab.count(css(".panel footer button")) == 2)
-  heading = tab.texts(css(".panel h3"))
-  for _ in 0..3 {
-    if tab.is_enabled(button) { click_at_once(tab, button) }
-    expect tab.texts(css(".panel h3")) == heading
-    wait(250ms)
-  }
-
-  // A player who has had time to see it can press it.
-  click_at_once(tab, button)
-  expect tab.texts(css(".panel h3")) != heading
 }
 
 test "the keyboard can find out what the header's button does, and what an earlier tower earned" {

@@ -1,9 +1,6 @@
 import test_tabs { BrowserTab, css, open_tab }
 import ./game { Game }
-import ./helpers {
-  click, click_each, finish, known_game, learner, link_a, open_game, played_with, saved_game,
-  saved_history, store_game,
-}
+import ./helpers { click, click_each, finish, known_game, learner, link_a, open_game, played_with, saved_game, saved_history, store_game }
 
 with test_tabs
 

@@ -1,11 +1,7 @@
 import random
 import test_tabs { BrowserTab, css, open_tab }
 import ./game { Game }
-import ./helpers {
-  best_cables, click, click_each, copy_unheard, finish, forget_past, is_refused, known_game,
-  learner, link_a, link_b, lock_cable, open_game, played_with, refusal, saved_game, saved_history,
-  start_over, store_game, store_past, tried_key,
-}
+import ./helpers { best_cables, click, click_each, copy_unheard, finish, forget_past, is_refused, known_game, learner, link_a, link_b, lock_cable, open_game, played_with, refusal, saved_game, saved_history, start_over, store_game, store_past, tried_key }
 
 with test_tabs
 

@@ -2,12 +2,7 @@
 import json
 import random
 import test_tabs { BrowserTab, css, open_blank_tab, open_tab }
-import ./helpers {
-  best_cables, click, fill_storage, finish, forget_past, game_key, history_key, is_refused,
-  known_game, learner, learners_line, leave_tower, link_a, listed_past, lock_cable, nearly_finished,
-  no_room_notice, open_game, played_with, save_text, saved_game, saved_history, saved_text,
-  start_over, store_game, tried_key,
-}
+import ./helpers { best_cables, click, fill_storage, finish, forget_past, game_key, history_key, is_refused, known_game, learner, learners_line, leave_tower, link_a, listed_past, lock_cable, nearly_finished, no_room_notice, open_game, played_with, save_text, saved_game, saved_history, saved_text, start_over, store_game, tried_key }
 import ./history { History }
 
 with test_tabs

@@ -2,10 +2,7 @@
 // seconds and solved by the Runge-Kutta method.
 import sim { always }
 import test_tabs { BrowserTab, becomes_true, css, open_tab, wait }
-import ./helpers {
-  click, known_game, lock_first_tower, moved_by, number_in, open_game, pay_out_cable,
-  weights_are_still,
-}
+import ./helpers { click, lock_first_tower, moved_by, number_in, weights_are_still }
 
 with test_tabs
 
@@ -123,20 +120,6 @@ test "Replay runs the same storm from the start, and gives the same result" {
   expect tab.texts(css(".verdict, .mug")) == first
 }
 
-test "a double click takes one step, and the next tower starts afresh" {
-  tab = open_game(known_game())
-  tab.resize(1280, 800)
-  pay_out_cable(tab, 20)
-  row = tab.bounding_box("Lock the cable").y
-  tab.double_click("Lock the cable")
-  expect tab.bounding_box("Skip to the result").y == row
-  tab.double_click("Skip to the result")
-  tab.double_click("Next tower")
-  expect tab.is_visible("Tower 2 of 10") and tab.is_visible("Feel its rhythm")
-  click(tab, "I’ve got it")
-  expect tab.texts(css(".length")) == ["0.7 m"] and tab.is_disabled("Lock the cable")
-}
-
 test "the trace shows each gust, and is uncovered as the storm goes by" {
   tab = lock_first_tower(70)
 
@@ -144,13 +127,4 @@ test "the trace shows each gust, and is uncovered as the storm goes by" {
   expect tab.count(css(`.gusts[points*=" 10.0,4.0 "]`)) == 2
   wait(7600ms)
   expect number_in(tab, "#so-far rect", "width").is_near(160.0, 3.0)
-}
-
-test "a press on Skip that just misses the end of the storm doesn't throw the result away" {
-  tab = lock_first_tower(70)
-  expect tab.is_focused("Skip to the result")
-  expect becomes_true(20s, () => tab.is_visible("Next tower"))
-  wait(200ms)
-  tab.press("enter")
-  expect tab.is_visible("Tower 1 of 10") and tab.texts(css(".points strong")) == ["36"]
 }

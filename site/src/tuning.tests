@@ -1,7 +1,7 @@
 import sim { always }
 import test_tabs { BrowserTab, css, wait }
 import ./game { Game }
-import ./helpers { click, known_game, moved_by, open_game, pause, pay_out_cable, weights_are_still }
+import ./helpers { click, known_game, moved_by, open_game, pay_out_cable, weights_are_still }
 
 with test_tabs
 
@@ -107,37 +107,6 @@ test "the weight follows a drag down the ruler, until it's let go" {
   tab.pointer_up()
   tab.point_at(css(".hollow"), 20.0, 10.0)
   expect tab.texts(css(".length")) == ["9.0 m"] and tab.value("Cable length") == "90"
-}
-
-test "a press that just misses the end of a second watch doesn't lock the cable" {
-  tab = open_game(known_game())
-  click(tab, "I’ve got it")
-  click(tab, "Longer")
-  click(tab, "Watch again")
-  wait(12300ms)
-  expect tab.is_disabled("Lock the cable")
-  wait(1s)
-  expect not tab.is_disabled("Lock the cable")
-}
-
-test "a tower can be played by keyboard, and a held Enter takes only one step" {
-  tab = open_game(known_game())
-  tab.press("enter")
-  expect tab.is_focused("Cable length")
-  pause()
-  tab.press("enter")
-  expect tab.is_visible("Pay out cable")
-  for _ in 0..3 { tab.press("right") }
-  tab.key_down("enter")
-  for _ in 0..3 { tab.key_repeat("enter") }
-  tab.key_up("enter")
-  expect tab.has_text(css(".panel"), "locked at 1.0 m")
-  for _ in 0..2 {
-    pause()
-    tab.press("enter")
-  }
-
-  expect tab.is_visible("Tower 2 of 10")
 }
 
 test "a drag stops at the floor of the shaft, and ends if the browser cancels it" {

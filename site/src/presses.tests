@@ -1,6 +1,9 @@
 // One press takes one step, and a cable only changes or locks when the player meant it to.
 import test_tabs { BrowserTab, becomes_true, css, wait }
-import ./helpers { click, click_at_once, known_game, learner, open_game, pause, pay_out_cable, played_with, saved_game, saved_text, store_past }
+import ./helpers {
+  click, click_at_once, known_game, learner, lock_first_tower, open_game, pause, pay_out_cable,
+  played_with, saved_game, saved_text, store_past,
+}
 
 with test_tabs
 
@@ -56,6 +59,42 @@ fn enter_twice(tab: BrowserTab) {
   tab.press("enter")
   wait(120ms)
   tab.press("enter")
+}
+
+// Double presses
+
+test "a double click takes one step, and the next tower starts afresh" {
+  tab = open_game(known_game())
+  tab.resize(1280, 800)
+  pay_out_cable(tab, 20)
+  row = tab.bounding_box("Lock the cable").y
+  tab.double_click("Lock the cable")
+  expect tab.bounding_box("Skip to the result").y == row
+  tab.double_click("Skip to the result")
+  tab.double_click("Next tower")
+  expect tab.is_visible("Tower 2 of 10") and tab.is_visible("Feel its rhythm")
+  click(tab, "I’ve got it")
+  expect tab.texts(css(".length")) == ["0.7 m"] and tab.is_disabled("Lock the cable")
+}
+
+test "a tower can be played by keyboard, and a held Enter takes only one step" {
+  tab = open_game(known_game())
+  tab.press("enter")
+  expect tab.is_focused("Cable length")
+  pause()
+  tab.press("enter")
+  expect tab.is_visible("Pay out cable")
+  for _ in 0..3 { tab.press("right") }
+  tab.key_down("enter")
+  for _ in 0..3 { tab.key_repeat("enter") }
+  tab.key_up("enter")
+  expect tab.has_text(css(".panel"), "locked at 1.0 m")
+  for _ in 0..2 {
+    pause()
+    tab.press("enter")
+  }
+
+  expect tab.is_visible("Tower 2 of 10")
 }
 
 test "a double Enter neither locks the cable nor goes past the result" {
@@ -121,18 +160,6 @@ test "straight after a new screen, quick presses on Shorter, Longer and the arro
   expect saved_game(tab).cables == [13]
 }
 
-test "a finger that's on I’ve got it as the watch runs out does nothing when it lifts" {
-  set_time_limit(120s)
-  tab = open_paid_out(width: 640, height: 360)
-  click(tab, "Watch again")
-  wait(11900ms)
-  tab.hover("I’ve got it")
-  tab.finger_down("I’ve got it", 100.0, 25.0)
-  expect becomes_true(1s, () => tab.is_visible("Pay out cable"))
-  tab.finger_up()
-  expect is_still_paid_out(tab)
-}
-
 // All that a press could change.
 fn state_of(tab: BrowserTab) -> List<Text> {
   tab.texts(css("h2, h3, .clamps text, button:enabled")) + [saved_text(tab), tab.address()]
@@ -194,6 +221,60 @@ test "on any screen, a double click or tap takes one step" {
   pause()
   spot = aim_at(tab, css(".hollow"))
   expect_one_step(tab, () => press_at(tab, spot, hand), () => press_at(tab, spot, hand))
+}
+
+// Late presses
+
+test "when a watch or a storm runs out, no button that appears takes a press at once" {
+  is_storm = each(false, true)
+  button = css(each(".panel footer button:first-child", ".panel footer button:last-child"))
+  tab = open_game(known_game())
+  click(tab, "I’ve got it")
+  click(tab, "Longer")
+  click(tab, if is_storm { "Lock the cable" } else { "Watch again" })
+  expect becomes_true(20s, () => tab.count(css(".panel footer button")) == 2)
+  heading = tab.texts(css(".panel h3"))
+  for _ in 0..3 {
+    if tab.is_enabled(button) { click_at_once(tab, button) }
+    expect tab.texts(css(".panel h3")) == heading
+    wait(250ms)
+  }
+
+  // A player who has had time to see it can press it.
+  click_at_once(tab, button)
+  expect tab.texts(css(".panel h3")) != heading
+}
+
+test "a press that just misses the end of a second watch doesn't lock the cable" {
+  tab = open_game(known_game())
+  click(tab, "I’ve got it")
+  click(tab, "Longer")
+  click(tab, "Watch again")
+  wait(12300ms)
+  expect tab.is_disabled("Lock the cable")
+  wait(1s)
+  expect not tab.is_disabled("Lock the cable")
+}
+
+test "a press on Skip that just misses the end of the storm doesn't throw the result away" {
+  tab = lock_first_tower(70)
+  expect tab.is_focused("Skip to the result")
+  expect becomes_true(20s, () => tab.is_visible("Next tower"))
+  wait(200ms)
+  tab.press("enter")
+  expect tab.is_visible("Tower 1 of 10") and tab.texts(css(".points strong")) == ["36"]
+}
+
+test "a finger that's on I’ve got it as the watch runs out does nothing when it lifts" {
+  set_time_limit(120s)
+  tab = open_paid_out(width: 640, height: 360)
+  click(tab, "Watch again")
+  wait(11900ms)
+  tab.hover("I’ve got it")
+  tab.finger_down("I’ve got it", 100.0, 25.0)
+  expect becomes_true(1s, () => tab.is_visible("Pay out cable"))
+  tab.finger_up()
+  expect is_still_paid_out(tab)
 }
 
 test "in any window, a late press anywhere on a button that has gone does nothing" {
