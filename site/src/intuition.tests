@@ -95,7 +95,7 @@ test exception_in {
   [36, 55, 10, 44, 25, 102, 19, 40, 62, 108] => none
 }
 
-// The ticket's rule in its own words, with each cable as a share of the best.
+// README.md's rule for catching on, in its own words, with each cable as a share of the best.
 fn model_caught_on_at(answers: [Answer]) -> Int? {
   shares = answers.map(answer => F64(answer.cable) / F64(answer.tower.best_cable()))
   close = shares.map(share => 0.75 - 1e-9 < share < 4.0 / 3.0 + 1e-9)
