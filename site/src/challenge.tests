@@ -1,5 +1,8 @@
 import test_tabs { BrowserTab, css, open_tab }
-import ./helpers { best_cables, click, click_each, finish, known_game, learner, open_game, open_save, pause, play, played_with, save_text, saved_game, store_game }
+import ./helpers {
+  best_cables, click, click_each, finish, known_game, learner, link_a, link_b, open_game, open_save,
+  pause, play, played_with, save_text, saved_game, start_link, store_game,
+}
 
 with test_tabs
 
@@ -79,10 +82,21 @@ test "the closing screen stops saying that its link was copied once another game
   finish(tab, learner, seed: 8)
   _ = challenge_from(tab)
   click_each(tab, "Notebook|Game 1")
-  expect challenge_from(tab, part: "dialog") == "/#towers=7x17"
+  expect challenge_from(tab, part: "dialog") == link_a
   click(tab, "Close")
   expect not tab.is_visible(copied)
-  expect challenge_from(tab) == "/#towers=8x18"
+  expect challenge_from(tab) == link_b
+}
+
+test "the closing screen still says that its link was copied once the notebook has copied the same" {
+  set_time_limit(120s)
+  tab = start_link(link_a)
+  play(tab, best_cables)
+  expect challenge_from(tab) == link_a
+  click_each(tab, "Notebook|Game 1")
+  expect challenge_from(tab, part: "dialog") == link_a
+  click(tab, "Close")
+  expect tab.is_visible(copied)
 }
 
 test "after any three copies, a screen only says that its link was copied if the clipboard has it" {
@@ -101,7 +115,7 @@ test "after any three copies, a screen only says that its link was copied if the
       click(tab, "Close")
     }
 
-    if tab.is_visible(copied) { expect tab.copied()?.ends_with("/#towers=8x18") == true }
+    if tab.is_visible(copied) { expect tab.copied()?.ends_with(link_b) == true }
   }
 }
 
@@ -115,7 +129,7 @@ test "the keyboard reaches the button from the verdict, in the notebook too" {
   }
 
   for key in ["tab", each("enter", "space")] { tab.press(key) }
-  expect tab.copied()?.ends_with("/#towers=7x17") == true and tab.is_visible(copied)
+  expect tab.copied()?.ends_with(link_a) == true and tab.is_visible(copied)
   expect tab.count(css(".challenge button:focus")) == 1
 }
 

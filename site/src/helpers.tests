@@ -17,6 +17,16 @@ pub fn known_game() -> Game { Game(7) }
 pub const link_a = "/#towers=7x17"
 pub const link_b = "/#towers=8x18"
 
+// Starts a link's game in a browser that has never opened the page.
+pub fn start_link(sent: Str) -> BrowserTab {
+  tab = open_blank_tab()
+  tab.resize(1280, 800)
+  tab.set_frame_rate(2)
+  tab.visit(sent)
+  click(tab, "Start")
+  tab
+}
+
 pub fn open_game(played: Game) -> BrowserTab { open_save(save_text(played)) }
 
 pub fn open_save(text: Str, browser: Str = "tab") -> BrowserTab {

@@ -1,5 +1,7 @@
 import test_tabs { BrowserTab, css, open_blank_tab, open_tab, wait }
-import ./helpers { click, known_game, lock_cable, open_game, pay_out_cable, played_by, store_game }
+import ./helpers {
+  click, known_game, link_b, lock_cable, open_game, pay_out_cable, played_by, store_game,
+}
 
 with test_tabs
 
@@ -89,7 +91,7 @@ test "however far it was scrolled, a screen comes back from a reload or Back on 
     if is_reload {
       tab.reload()
     } else {
-      tab.visit("/#towers=8x18")
+      tab.visit(link_b)
       tab.back()
     }
 

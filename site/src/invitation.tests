@@ -1,6 +1,9 @@
 import test_tabs { BrowserTab, css, open_tab }
 import ./game { Game }
-import ./helpers { click, click_each, finish, known_game, learner, link_a, open_game, played_with, saved_game, saved_history, store_game }
+import ./helpers {
+  click, click_each, finish, known_game, learner, link_a, link_b, open_game, play, played_with,
+  saved_game, saved_history, start_link, store_game,
+}
 
 with test_tabs
 
@@ -96,4 +99,17 @@ test "a link from an address with a stray slash or backslash still starts" {
   tab = open_tab(each("/.//#towers=7x17", `/?from=a\b#towers=7x17`))
   click(tab, "Start")
   expect tab.is_visible("Tower 1 of 10") and saved_game(tab) == known_game()
+}
+
+test "a link over a game in play hides its points and Start over, but not its notebook" {
+  tab = start_link(link_b)
+  play(tab, [30])
+  tab.visit(link_a)
+  expect tab.is_visible("Notebook")
+  expect tab.count(css(".score, .progress")) == 0 and not tab.is_visible("Start over")
+  click(tab, "Notebook")
+  expect tab.texts(css(".this-game tbody tr")) == ["1 Harbor Blade 5.9 s 3.0 m 8.6 m 11% 15"]
+  click_each(tab, "Close|Back to my game")
+  expect tab.is_visible("Jade Pagoda") and tab.texts(css(".score")) == ["15 points"]
+  expect tab.is_visible("Start over")
 }

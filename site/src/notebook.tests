@@ -1,5 +1,8 @@
 import test_tabs { BrowserTab, css, open_tab, wait }
-import ./helpers { best_cables, click, click_at_once, known_game, learner, lock_cable, lock_first_tower, moved_by, number_in, open_game, pay_out_cable, played_with }
+import ./helpers {
+  best_cables, click, click_at_once, known_game, learner, lock_cable, lock_first_tower, moved_by,
+  number_in, open_game, pay_out_cable, played_with,
+}
 
 with test_tabs
 

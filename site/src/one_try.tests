@@ -1,7 +1,11 @@
 import random
 import test_tabs { BrowserTab, css, open_tab }
 import ./game { Game }
-import ./helpers { best_cables, click, click_each, copy_unheard, finish, forget_past, is_refused, known_game, learner, link_a, link_b, lock_cable, open_game, played_with, refusal, saved_game, saved_history, start_over, store_game, store_past, tried_key }
+import ./helpers {
+  best_cables, click, click_each, copy_unheard, finish, forget_past, is_refused, known_game,
+  learner, link_a, link_b, listed_past, lock_cable, open_game, play, played_with, refusal,
+  saved_game, saved_history, start_link, start_over, store_game, store_past, tried_key,
+}
 
 with test_tabs
 
@@ -50,6 +54,18 @@ test "a finished game's link loses nothing, and stays refused once the game is f
   expect is_refused(tab, link_a)
   tab.visit(link_b)
   expect tab.texts(css("main button")) == ["Keep playing"]
+}
+
+test "new towers from a finished game's link leave the link behind, and the game in the notebook" {
+  set_time_limit(120s)
+  tab = start_link(link_a)
+  play(tab, best_cables)
+  tab.visit(link_a)
+  click(tab, "Play ten new towers")
+  expect tab.address() == "/"
+  tab.reload()
+  expect tab.is_visible("Tower 1 of 10") and saved_game(tab).towers != known_game().towers
+  expect listed_past(tab) == ["Game 1 Highest 1000 You feel the square root"]
 }
 
 test "the sender's own link is refused, even once its game has dropped out of the notebook" {

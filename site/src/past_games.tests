@@ -1,6 +1,11 @@
 import random
 import test_tabs { BrowserTab, css, open_tab }
-import ./helpers { best_cables, click, click_each, copy_unheard, finish, forget_past, history_key, known_game, learner, learners_line, leave_tower, listed_past, lock_cable, nearly_finished, no_room_notice, open_game, open_save, pause, pay_out_cable, played_with, save_text, saved_game, saved_history, saved_text, start_over, store_game, store_past }
+import ./helpers {
+  best_cables, click, click_each, copy_unheard, finish, forget_past, history_key, known_game,
+  learner, learners_line, leave_tower, listed_past, lock_cable, nearly_finished, no_room_notice,
+  open_game, open_save, pause, pay_out_cable, played_with, save_text, saved_game, saved_history,
+  saved_text, start_over, store_game, store_past,
+}
 
 with test_tabs
 

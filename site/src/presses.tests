@@ -1,8 +1,8 @@
 // One press takes one step, and a cable only changes or locks when the player meant it to.
 import test_tabs { BrowserTab, becomes_true, css, wait }
 import ./helpers {
-  click, click_at_once, known_game, learner, lock_first_tower, open_game, pause, pay_out_cable,
-  played_with, saved_game, saved_text, store_past,
+  click, click_at_once, known_game, learner, link_a, link_b, lock_cable, lock_first_tower,
+  open_game, pause, pay_out_cable, played_with, saved_game, saved_text, start_link, store_past,
 }
 
 with test_tabs
@@ -121,6 +121,33 @@ test "a double press on Keep playing leaves the cable alone, and one on Longer c
   expect tab.texts(css(".length")) == ["3.2 m"]
 }
 
+test "a second click 30 pixels from the first is dropped, and one 60 pixels away counts" {
+  set_time_limit(120s)
+  (apart, length) = each((30.0, "3.0 m"), (60.0, "7.2 m"))
+  tab = start_link(link_a)
+  pay_out_cable(tab, 30)
+  click(tab, "Start over")
+  pause()
+  spot = aim_at(tab, "Keep playing")
+  press_at(tab, spot, :mouse)
+  wait(150ms)
+  press_at(tab, Spot { ..spot, x: spot.x + apart }, :mouse)
+  expect tab.texts(css(".length")) == [length]
+}
+
+test "Space just after Enter is the second half of a double press" {
+  tab = start_link(link_a)
+  lock_cable(tab, 30)
+  wait(1s)
+  tab.press("enter")
+  wait(120ms)
+  tab.press("space")
+  expect tab.is_visible("Tower 1 of 10") and tab.texts(css(".points strong")) == ["86"]
+  wait(1s)
+  tab.press("space")
+  expect tab.is_visible("The Zeppelin")
+}
+
 test "in a short window, a double or late tap on I’ve got it leaves the cable alone" {
   set_time_limit(120s)
   tab = open_paid_out(width: 640, height: 360)
@@ -140,7 +167,7 @@ test "in a short window, a double or late tap on I’ve got it leaves the cable 
 test "a double click on giving a game up doesn't skip the first watch" {
   set_time_limit(120s)
   tab = open_paid_out()
-  tab.visit("/#towers=8x18")
+  tab.visit(link_b)
   click(tab, "Start")
   press_twice(tab, "Yes, give it up", :mouse)
   expect tab.is_visible("Harbor Blade") and tab.is_visible("Feel its rhythm")
@@ -176,7 +203,7 @@ const tour = """
 fn begin_tour() -> BrowserTab {
   tab = open_game(played_with(learner[..8]))
   store_past(tab, [played_with(learner, seed: 9)])
-  tab.visit("/#towers=8x18")
+  tab.visit(link_b)
   tab.set_frame_rate(1)
   tab
 }

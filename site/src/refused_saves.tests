@@ -2,7 +2,12 @@
 import json
 import random
 import test_tabs { BrowserTab, css, open_blank_tab, open_tab }
-import ./helpers { best_cables, click, fill_storage, finish, forget_past, game_key, history_key, is_refused, known_game, learner, learners_line, leave_tower, link_a, listed_past, lock_cable, nearly_finished, no_room_notice, open_game, played_with, save_text, saved_game, saved_history, saved_text, start_over, store_game, tried_key }
+import ./helpers {
+  best_cables, click, fill_storage, finish, forget_past, game_key, history_key, is_refused,
+  known_game, learner, learners_line, leave_tower, link_a, link_b, listed_past, lock_cable,
+  nearly_finished, no_room_notice, open_game, play, played_with, save_text, saved_game,
+  saved_history, saved_text, start_link, start_over, store_game, tried_key,
+}
 import ./history { History }
 
 with test_tabs
@@ -265,6 +270,24 @@ test "with no room to remember a game, play goes on, and it's remembered once th
   start_over(tab)
   tab.set_storage_full(false)
   click(tab, "Start")
+  tab.reload()
+  expect is_refused(tab, link_a)
+}
+
+test "towers that there was no room to remember are saved as soon as forgetting makes room" {
+  set_time_limit(120s)
+  tab = start_link(link_b)
+  play(tab, learner)
+  tab.visit(link_a)
+  click(tab, "Start")
+
+  // With Stet's own key, this leaves fewer than 30 characters, and a game's towers take 32.
+  fill_storage(tab, leaving: 120)
+  before = tab.stored(:local, tried_key)
+  lock_cable(tab, 19)
+  start_over(tab)
+  expect tab.stored(:local, tried_key) == before
+  forget_past(tab)
   tab.reload()
   expect is_refused(tab, link_a)
 }

@@ -4,7 +4,7 @@
 import json { Json }
 import test_tabs { BrowserTab, css, open_tab, wait }
 import ./game { Game }
-import ./helpers { click, click_at_once, open_save, pause, played_by, save_text }
+import ./helpers { click, click_at_once, link_a, link_b, open_save, pause, played_by, save_text }
 import ./tower { Tower }
 
 with test_tabs
@@ -168,7 +168,7 @@ test "the notebook says nothing about a tower that hasn't been left, even once i
 test "a friend's invitation says nothing about its towers" {
   set_time_limit(480s)
   var shown = List<List<Text>>()
-  for sent in ["/#towers=7x17", "/#towers=8x18"] {
+  for sent in [link_a, link_b] {
     tab = open_tab(sent)
     expect tab.is_visible("A friend sent you these towers.")
 

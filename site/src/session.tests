@@ -1,7 +1,10 @@
 // Every tab shares the game in play. A tab that's frozen doesn't hear what other tabs save, so it
 // can offer moves that are out of date.
 import test_tabs { css, open_tab }
-import ./helpers { click, click_each, known_game, lock_cable, open_game, pay_out_cable, played_by, saved_game, store_game }
+import ./helpers {
+  click, click_each, known_game, lock_cable, open_game, pay_out_cable, played_by, saved_game,
+  store_game,
+}
 
 with test_tabs
 
