@@ -2,7 +2,8 @@
 import test_tabs { BrowserTab, becomes_true, css, wait }
 import ./helpers {
   click, click_at_once, known_game, learner, link_a, link_b, lock_cable, lock_first_tower,
-  open_game, pause, pay_out_cable, played_with, saved_game, saved_text, start_link, store_past,
+  open_game, pause, pay_out_cable, played_with, saved_game, saved_text, start_link, store_game,
+  store_past,
 }
 
 with test_tabs
@@ -95,6 +96,19 @@ test "a tower can be played by keyboard, and a held Enter takes only one step" {
   }
 
   expect tab.is_visible("Tower 2 of 10")
+}
+
+test "an Enter that ends a watch doesn't lock the cable, however long it's held" {
+  tab = open_paid_out()
+  click(tab, "Watch again")
+  pause()
+  tab.key_down("enter")
+  for _ in 0..3 {
+    pause()
+    tab.key_repeat("enter")
+  }
+
+  expect tab.is_focused("Cable length") and is_still_paid_out(tab)
 }
 
 test "a double Enter neither locks the cable nor goes past the result" {
@@ -281,6 +295,31 @@ test "a press that just misses the end of a second watch doesn't lock the cable"
   expect tab.is_disabled("Lock the cable")
   wait(1s)
   expect not tab.is_disabled("Lock the cable")
+}
+
+test "just after a watch runs out, the arrow keys count, but Enter on the slider doesn't lock" {
+  tab = open_paid_out()
+  click(tab, "Watch again")
+  wait(12300ms)
+  for key in ["right", "enter", "left"] { tab.press(key) }
+  expect tab.is_focused("Cable length") and is_still_paid_out(tab)
+  for key in ["right", "right"] { tab.press(key) }
+  wait(1s)
+  tab.press("enter")
+  expect saved_game(tab).cables == [32]
+}
+
+test "just after a storm runs out, the header takes presses, and so does the next screen" {
+  tab = lock_first_tower(70)
+  expect becomes_true(20s, () => tab.is_visible("Next tower"))
+  if each(false, true) {
+    click_at_once(tab, "Notebook")
+    expect tab.is_visible("This game")
+  } else {
+    store_game(tab, played_with([70]))
+    click_at_once(tab, "I’ve got it")
+    expect tab.is_visible("Pay out cable")
+  }
 }
 
 test "a press on Skip that just misses the end of the storm doesn't throw the result away" {
