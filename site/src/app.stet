@@ -8,6 +8,7 @@ import ./broken_link { BrokenLink }
 import ./challenge { BrowserCopier, Challenge, Copier }
 import ./chart { ChartSoFar }
 import ./game { Game }
+import ./game_store
 import ./history { History }
 import ./intuition
 import ./invitation { Invitation }
@@ -18,6 +19,7 @@ import ./progress { Progress }
 import ./replay { Replay }
 import ./report { Report }
 import ./session
+import ./shared_room
 import ./storm { Storm }
 import ./timing
 import ./tuning { Tuning }
@@ -31,7 +33,8 @@ claim before session.make(move) {
   if move is :abandon(_) { dialog.confirm returned true }
 }
 
-claim never uses Storage.set except [session.make, session.keep]
+claim never uses Storage.set except [session.make, shared_room.write_beside_game]
+claim never uses shared_room.write_beside_game except [session.catch_up, session.forget]
 
 // Past games are only forgotten if the player has agreed to it.
 claim before session.forget(_) { dialog.confirm returned true }
@@ -101,7 +104,7 @@ view Page() {
       <button class="ghost open-notebook" on.click={@is_notebook_open = true}>
         <Icon name={icons.notebook_pen}/>"Notebook"
       </button>
-      if address.received() is not :towers(_) and session.current is some(played) {
+      if address.received() is not :towers(_) and game_store.current is some(played) {
         <Progress game={played}/>
         <button
           class="ghost icon"
@@ -117,7 +120,7 @@ view Page() {
       if address.received() == :broken { <BrokenLink/> }
       if address.received() is :towers(seed) {
         <Invitation seed={seed}/>
-      } else if session.current is some(played) {
+      } else if game_store.current is some(played) {
         <Playing game={played} is_paused={@is_notebook_open}/>
       } else {
         <Welcome/>

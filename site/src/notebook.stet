@@ -4,22 +4,27 @@ import widgets/dialog
 import ./challenge { Challenge }
 import ./chart { ChartSoFar }
 import ./game { Answer }
+import ./game_store
 import ./history { PastGame }
 import ./logbook { Logbook }
 import ./past_games { PastGames }
+import ./past_store
 import ./replay { Replay }
 import ./report { Report }
 import ./session
 
 // Scoring twenty games takes a moment, so this is kept from one opening to the next.
-live lines = past_games.lines_of(session.past)
+live lines = past_games.lines_of(past_store.history)
 
 action ask_to_forget() {
   skip if running
 
   // A finished game that there was no room for is forgotten along with the rest.
-  var seen = copy session.past.games
-  if session.current is some(played) and session.past.is_missing(played) { seen.push(played) }
+  var seen = copy past_store.history.games
+  if game_store.current is some(played) and past_store.history.is_missing(played) {
+    seen.push(played)
+  }
+
   is_sure = await dialog.confirm(
     "Forget past games?",
     detail: "They can’t be brought back. Your current game stays as it is.",
@@ -33,7 +38,7 @@ action ask_to_forget() {
 pub view Notebook(on.close) {
   var chosen: PastGame? = none
 
-  live games = session.past.numbered()
+  live games = past_store.history.numbered()
 
   // Another tab may drop or forget the game that's being looked at.
   live shown = @games.first_where(kept => @chosen == kept)
@@ -61,7 +66,7 @@ pub view Notebook(on.close) {
     <div class="pages">
       if @shown is some(kept) {
         // An earlier page may have started a past game's towers again.
-        if session.unfinished?.towers == kept.game.towers {
+        if game_store.unfinished?.towers == kept.game.towers {
           <p class="blank" tabindex="-1" autofocus>
             "You’re playing these towers now, so their answers are held back."
           </p>
@@ -73,7 +78,7 @@ pub view Notebook(on.close) {
       } else {
         <section class="this-game">
           <h3>"This game"</h3>
-          if session.unfinished is some(played) {
+          if game_store.unfinished is some(played) {
             <ThisGame answers={played.left_behind()}/>
           } else {
             <p class="blank">"No game is in play."</p>
@@ -81,7 +86,7 @@ pub view Notebook(on.close) {
         </section>
         <section class="past-games" tabindex="-1">
           <h3>"Past games"</h3>
-          if session.is_left_out {
+          if past_store.is_left_out {
             <p class="alert warning">
               "There was no room here for the game that you’ve just finished."
             </p>

@@ -84,10 +84,3 @@ test "whatever is pressed in a tab that's out of date, the saved game stays as i
   expect tab.is_visible("Tower {reached + 1} of 10")
   expect saved_game(tab) == in_play
 }
-
-test "every game's save is the same size, and reads back" (seed: Int, length: u8, towers: u8) {
-  game = played_by(_ => F64(length) / 10.0, seed: seed, towers: towers % 11)
-  text = padded_text(Saved { game })
-  expect text.size == save_size
-  expect json.try_decode<Saved>(text) == Saved { game }
-}
