@@ -15,6 +15,7 @@ import ./invitation { Invitation }
 import ./logbook { Logbook }
 import ./motion
 import ./notebook { Notebook }
+import ./presses { PressGuard }
 import ./progress { Progress }
 import ./replay { Replay }
 import ./report { Report }
@@ -127,6 +128,7 @@ view Page() {
       }
     </main>
     if @is_notebook_open { <Notebook on.close={@is_notebook_open = false}/> }
+    <PressGuard/>
     <dialog.ConfirmDialog/>
     <toasts.ToastList/>
     <tooltips.Tooltips/>

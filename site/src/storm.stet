@@ -1,11 +1,11 @@
 // The screen for a tower whose answer is locked. The storm plays with and without the pendulum.
 import ./building { Building }
-import ./grace { grace_period }
 import ./heading { TowerHeading }
 import ./game { Answer }
 import ./in_view { ScrollIntoView }
 import ./mug { Mug }
 import ./pose { Pose }
+import ./presses { grace_period }
 import ./replay { Replay }
 import ./result { Result }
 import ./scenery { Gusting, Scenery }
@@ -79,12 +79,13 @@ pub view Storm(answer: Answer, index: Int, is_paused: Bool, on.leave) {
       if @tick is some(tick) {
         <Blowing replay={@replay} tick={tick} on.skip={@is_over = true}/>
       } else {
-        // Its buttons aren't disabled during the grace period, since one has to take the focus.
+        // Its buttons aren't shown as disabled during the grace period, since one has to take the
+        // focus.
         <Result
           replay={@replay}
           is_last={index + 1 == tower_count}
-          on.again={if not @grace.is_running { blow_again() }}
-          on.leave={if not @grace.is_running { on.leave() }}
+          on.again={blow_again()}
+          on.leave={on.leave()}
         />
       }
     </section>

@@ -2,11 +2,10 @@
 import icons { Icon }
 import ./aside { Aside }
 import ./building { Building }
-import ./grace { grace_period, grace_time }
 import ./heading { TowerHeading }
 import ./in_view { ScrollIntoView }
 import ./pose { Pose, watch_seconds }
-import ./presses
+import ./presses { grace_period }
 import ./scenery { Scenery }
 import ./shaft { Clamps, Shaft, Weight, Winch }
 import ./stopwatch { stopwatch }
@@ -26,14 +25,12 @@ pub view Tuning(tower: Tower, index: Int, is_paused: Bool, on.lock: Cable) {
   live clock = stopwatch(@is_watching and not is_paused)
   live grace = grace_period()
   live cable = @chosen else shortest_cable
-  live can_lock = @chosen is not none and not @grace.is_running
   live pose = if @is_watching { Pose.watched(tower, @clock.seconds) } else { Pose.at_rest() }
 
   task end_watch {
     run while @is_watching and @clock.seconds >= watch_seconds and @held_by is none
 
-    presses.ignore_place_of("#got-it", grace_time)
-    @grace.begin()
+    @grace.begin(vacating: "#got-it")
     @is_watching = false
   }
 
@@ -110,11 +107,15 @@ pub view Tuning(tower: Tower, index: Int, is_paused: Bool, on.lock: Cable) {
           tower={tower}
           cable={@cable}
           on.pay_out={pay_out(value)}
-          on.enter={if @can_lock { on.lock(@cable) }}
+          on.enter={if @chosen is not none { on.lock(@cable) }}
         />
         <Aside index={index}/>
         <footer>
-          <button class="step" disabled={not @can_lock} on.click={on.lock(@cable)}>
+          <button
+            class="step"
+            disabled={@chosen is none or @grace.is_running}
+            on.click={on.lock(@cable)}
+          >
             <Icon name={icons.lock}/>
             "Lock the cable"
           </button>
@@ -156,7 +157,7 @@ view WinchControls(tower: Tower, cable: Cable, on.pay_out: Int, on.enter) {
       max={tower.longest_cable()}
       value={@length}
       on.input={on.pay_out(value)}
-      on.keydown.enter.prevent={if not event.repeat { on.enter() }}
+      on.keydown.enter.prevent={on.enter()}
     />
   </div>
   <p class="hint">
