@@ -125,7 +125,7 @@ test "the keyboard can find out what the header's button does, and what an earli
 test "no screen has a tip that only a mouse can bring up" {
   (towers, is_locked) = each((3, false), (3, true), (10, false))
   var played = played_by(_ => 4.0, towers: towers)
-  if is_locked { played.lock(towers, 40) }
+  if is_locked { played.lock(40) }
   tab = open_game(played)
   mouse_only = css(`[title], [data-tip]:not(button):not([tabindex="0"])`)
   expect tab.count(mouse_only) == 0

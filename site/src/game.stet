@@ -45,6 +45,8 @@ pub fn Game.known_seed(self) -> Int? {
   if tower.invent_skyline(seed) == @towers { seed } else { none }
 }
 
+pub fn Game.is_finished(self) -> Bool { @at == tower_count }
+
 pub fn Game.stage(self) -> Stage {
   claim match result {
     :open(current) => @cables.size == @at and current == @towers[@at]
@@ -52,7 +54,8 @@ pub fn Game.stage(self) -> Stage {
     :over => @at == tower_count
   }
 
-  current = @towers.get(@at) else return :over
+  if @is_finished() { return :over }
+  current = @towers[@at]
   cable = @cables.get(@at) else return :open(current)
   :locked(Answer { tower: current, cable })
 }
@@ -77,24 +80,23 @@ pub fn Game.left_behind(self) -> List<Answer> {
   @answers()[..@at]
 }
 
-// This and `leave` are told which tower the player was looking at, and do nothing if the game has
-// moved on since, as it may have in another tab.
-pub fn Game.lock(edit self, index: Int, cable: Cable) {
-  spec is_open = index == old @at == old @cables.size and index < tower_count
-  claim if is_open and cable + weight_room <= @towers[index].shaft {
+// Does nothing unless the tower in play is open, and the cable fits its shaft.
+pub fn Game.lock(edit self, cable: Cable) {
+  spec is_open = old @cables.size == old @at < tower_count
+  claim if is_open and cable + weight_room <= @towers[old @at].shaft {
     @cables == old @cables + [cable] and @at == old @at
   } else {
     identical(self, old self)
   }
 
-  if index != @at { return }
   :open(current) = @stage() else return
   if cable <= current.longest_cable() { @cables.push(cable) }
 }
 
-pub fn Game.leave(edit self, index: Int) {
+// Does nothing unless the tower in play is locked.
+pub fn Game.leave(edit self) {
   claim @cables == old @cables
-  claim @at == if index == old @at and index < @cables.size { index + 1 } else { old @at }
+  claim @at == if old @at < @cables.size { old @at + 1 } else { old @at }
 
-  if index == @at and @stage() is :locked(_) { @at += 1 }
+  if @stage() is :locked(_) { @at += 1 }
 }

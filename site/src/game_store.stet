@@ -22,7 +22,7 @@ live other_tabs = storage.watch(game_key, on.outside_change: @trail.start_from(s
 
 // The game that this tab shows.
 pub live current = if @slot.has_failed { @trail.latest() } else { @slot.value.game }
-pub live unfinished = if @current?.stage() == :over { none } else { @current }
+pub live unfinished = if @current?.is_finished() == true { none } else { @current }
 
 // What's in storage right now. This tab may be out of date, or ahead by its refused moves.
 pub fn stored_game() -> Game? { json.try_decode<Saved>(shared_room.game_text())?.game }

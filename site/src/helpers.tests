@@ -134,8 +134,8 @@ pub fn played_by(meters_for: fn(F64) -> F64, seed: Int = 7, towers: Int = 10) ->
   for index in 0..towers {
     tower = played.towers[index]
     cable = tower.fit((10.0 * meters_for(tower.seconds())).round().to_int_clamped())
-    played.lock(index, cable)
-    played.leave(index)
+    played.lock(cable)
+    played.leave()
   }
 
   played
@@ -154,8 +154,8 @@ pub const no_room_notice = "Your browser has no room to keep this game in the no
 pub fn played_with(cables: [Int], seed: Int = 7) -> Game {
   var played = Game(seed)
   for index, cable in cables {
-    played.lock(index, played.towers[index].fit(cable))
-    played.leave(index)
+    played.lock(played.towers[index].fit(cable))
+    played.leave()
   }
 
   played
@@ -164,7 +164,7 @@ pub fn played_with(cables: [Int], seed: Int = 7) -> Game {
 // The same, but still on the tenth tower, whose cable is locked.
 pub fn nearly_finished(cables: [Int], seed: Int = 7) -> Game {
   var played = played_with(cables[..9], seed: seed)
-  played.lock(9, played.towers[9].fit(cables[9]))
+  played.lock(played.towers[9].fit(cables[9]))
   played
 }
 

@@ -3,7 +3,7 @@
 import json { Json }
 import ./game { Game }
 import ./timing { Cable, Period }
-import ./tower { tower_count }
+import ./tower { periods_of, tower_count }
 
 const most_kept = 20
 
@@ -12,7 +12,7 @@ data Mark { periods: List<Period>, cables: List<Cable> }
 Mark is Json
 
 fn mark_of(played: Game) -> Mark {
-  Mark { periods: played.towers.map(tower => tower.period), cables: played.cables }
+  Mark { periods: periods_of(played.towers), cables: played.cables }
 }
 
 pub type History {
@@ -46,7 +46,7 @@ pub fn History.numbered(self) -> List<PastGame> {
 
 // Whether this game is finished, and has yet to be taken in.
 pub fn History.is_missing(self, played: Game) -> Bool {
-  played.at == tower_count and @taken_in != mark_of(played)
+  played.is_finished() and @taken_in != mark_of(played)
 }
 
 // Takes in the saved game if it's missing. This has to be given the game that's saved right now,
@@ -62,7 +62,7 @@ pub fn History.follow(edit self, saved: Game?) {
     @games == old @games and @dropped == old @dropped
   }
 
-  if saved is some(played) and played.at == tower_count {
+  if saved is some(played) and played.is_finished() {
     if not @is_missing(played) { return }
     @taken_in = mark_of(played)
     @games.push(played)

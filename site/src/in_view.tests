@@ -25,7 +25,7 @@ test "in a window of any shape, each screen opens on what the player is there to
   (towers, storm, result) =
     (".pane figcaption, .roof", ".pane figcaption, .roof, .mug", ".grade, .verdict")
   var played = played_by(_ => 4.0, towers: 8)
-  played.lock(8, 40)
+  played.lock(40)
   tab = open_game(played)
   tab.set_frame_rate(2)
   tab.resize(width, height)
@@ -80,7 +80,7 @@ test "however far it was scrolled, a screen comes back from a reload or Back on 
     (10, false, ".chart figcaption"),
   )
   var played = played_by(_ => 4.0, towers: towers)
-  if is_locked { played.lock(towers, 40) }
+  if is_locked { played.lock(40) }
   tab = open_blank_tab()
   tab.set_frame_rate(2)
   tab.resize(width, height)

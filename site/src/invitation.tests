@@ -62,7 +62,7 @@ test "a player can go back to their own game from a link that's pasted over it" 
 
 test "opening a link again in mid-game reopens no tower" {
   var played = played_with(learner[..3])
-  played.lock(3, 21)
+  played.lock(21)
   tab = open_link_over(played)
   expect tab.texts(css("main button")) == ["Keep playing"]
   click(tab, "Keep playing")

@@ -90,7 +90,7 @@ test "both replays follow the model at every tick, on the tower's one list of gu
   var played = Game(seed)
   tower = played.towers[0]
   cable = each(tower.best_cable(), tower.fit(length))
-  played.lock(0, cable)
+  played.lock(cable)
   replay = Replay(played.answers()[0])
   (bare_sway, bare_angle) = Model { tower, meters: none }.errors(replay.bare)
   (sway, angle) = Model { tower, meters: F64(cable) / 10.0 }.errors(replay.damped)

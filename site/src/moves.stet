@@ -75,14 +75,12 @@ pub fn make(edit saved: Game?, move: Move, tried: Tried) {
   }
 
   match move {
-    :start(seed) | :accept(seed) => if saved is none or saved?.stage() == :over {
+    :start(seed) | :accept(seed) => if saved is none or saved?.is_finished() == true {
       fresh = Game(seed)
       if not tried.has(fresh.towers) { saved = fresh }
     }
-    :lock(seen, cable) => if edit saved is some(played) and played == seen {
-      played.lock(seen.at, cable)
-    }
-    :leave(seen) => if edit saved is some(played) and played == seen { played.leave(seen.at) }
+    :lock(seen, cable) => if edit saved is some(played) and played == seen { played.lock(cable) }
+    :leave(seen) => if edit saved is some(played) and played == seen { played.leave() }
     :abandon(seen) => if saved == seen { saved = none }
   }
 }

@@ -84,7 +84,7 @@ test "the sender's own link is refused, even once its game has dropped out of th
 
 test "games that an earlier page saved are refused too, even once they're gone" {
   var in_play = Game(8)
-  in_play.lock(0, 30)
+  in_play.lock(30)
   tab = open_game(in_play)
   store_past(tab, [played_with(learner)], is_heard: false)
   tab.reload()

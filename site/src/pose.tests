@@ -28,7 +28,7 @@ test "afterward, the tower and both pendulums each keep their own true time" (
   length: u8,
 ) {
   var played = Game(seed)
-  played.lock(0, played.towers[0].fit(length))
+  played.lock(played.towers[0].fit(length))
   answer = played.answers()[0]
   replay = Replay(answer)
   (yours, best) = (F64(answer.cable) / 10.0, F64(answer.tower.best_cable()) / 10.0)

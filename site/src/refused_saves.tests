@@ -124,7 +124,7 @@ test "a tab whose lock was refused joins another tab's, and saves as usual from 
 test "if it didn't hear of the other tab's lock, it joins at its next move" {
   tab = open_with_refused_lock()
   var other = played_with(learner[..2])
-  other.lock(2, 30)
+  other.lock(30)
   store_game(tab, other, is_heard: false)
   leave_tower(tab)
   expect tab.has_text(css(".panel"), "locked at 3.0 m") and saved_game(tab) == other

@@ -9,7 +9,7 @@ fn tower_with(seed: Int, period: Period) -> Tower {
 
 fn outcome_of(seed: Int, cable: Cable) -> Outcome {
   var played = Game(seed)
-  played.lock(0, cable)
+  played.lock(cable)
   Replay(played.answers()[0]).outcome()
 }
 
@@ -59,7 +59,7 @@ test "the points are the cut as a share of the best cable's" (seed: Int, length:
 
 test "a storm of twelve swings is shown at the speed that the page states" (seed: Int) {
   var played = Game(seed)
-  played.lock(0, 30)
+  played.lock(30)
   replay = Replay(played.answers()[0])
   seconds = 12.0 * F64(played.towers[0].period) / 10.0 / F64(replay.speed())
   expect replay.tick_at(0.0) == 0 and replay.tick_at(seconds / 2.0 + 1e-6) == storm_ticks / 2

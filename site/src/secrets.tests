@@ -132,7 +132,7 @@ test "a watch that runs out by itself leaves nothing on the page to go by" {
 test "one tower's storm and result say nothing about the towers to come" {
   set_time_limit(480s)
   var played = played_by(_ => 4.0, towers: 5)
-  played.lock(5, 40)
+  played.lock(40)
   (tab, other) = open_both(played)
   wait(1s)
   expect differences(tab, other) == []
@@ -144,8 +144,8 @@ test "the notebook says nothing about a tower that hasn't been left, even once i
   set_time_limit(480s)
   var played = played_by(_ => 4.0, towers: 1), changed = copy played
   if each(false, true) {
-    played.lock(1, 40)
-    changed.lock(1, 90)
+    played.lock(40)
+    changed.lock(90)
   }
 
   // The last game differs in a tower that has been left, which the same comparison does see.

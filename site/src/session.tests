@@ -43,7 +43,7 @@ test "a tab that's out of date can't change a locked cable" {
   tab = open_game(known_game())
   pay_out_cable(tab, 36)
   var locked = known_game()
-  locked.lock(0, 20)
+  locked.lock(20)
   store_game(tab, locked, is_heard: false)
   click(tab, "Lock the cable")
   expect saved_game(tab) == locked
@@ -71,12 +71,12 @@ test "whatever is pressed in a tab that's out of date, the saved game stays as i
     (10, false, "Start over|Yes, start over"),
   )
   var seen = played_by(_ => 4.0, towers: towers)
-  if is_locked { seen.lock(towers, 40) }
+  if is_locked { seen.lock(40) }
 
   // The saved game is either a later moment of the same one, or another that has got as far.
   (seed, reached) = each((7, 5), (8, 3))
   var in_play = played_by(_ => 4.0, seed: seed, towers: reached)
-  if each(false, true) { in_play.lock(reached, 40) }
+  if each(false, true) { in_play.lock(40) }
 
   tab = open_game(seen)
   store_game(tab, in_play, is_heard: false)

@@ -60,6 +60,8 @@ pub fn Tower.fit(self, length: Int) -> Cable {
 
 pub fn Tower.seconds(self) -> F64 { timing.from_tenths(@period) }
 
+pub fn periods_of(towers: [Tower]) -> List<Period> { towers.map(tower => tower.period) }
+
 pub fn invent_skyline(seed: Int) -> List<Tower> {
   claim result.size == tower_count
   claim every invented in result { wind.is_on_schedule(invented.gusts) }

@@ -2,7 +2,7 @@
 import json { Json }
 import ./game { Game }
 import ./timing { Period }
-import ./tower { Tower }
+import ./tower { Tower, periods_of }
 
 // Towers are known by their periods, in order. Those decide the answers, and every game has them,
 // even one that was saved without its seed.
@@ -19,8 +19,6 @@ pub fn Tried.new() -> Tried {
 
   Tried { skylines: Set() }
 }
-
-fn periods_of(towers: [Tower]) -> List<Period> { towers.map(tower => tower.period) }
 
 pub fn Tried.has(self, towers: [Tower]) -> Bool { @skylines.has(periods_of(towers)) }
 
