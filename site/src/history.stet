@@ -96,18 +96,6 @@ spec fn apart_from(games: [Game], seen: [Game]) -> [Game] {
   games.filter(kept => not seen.has(kept))
 }
 
-// The position of the highest total, or the earliest of them on a tie.
-pub fn first_highest(totals: [Int]) -> Int? {
-  claim (result is none) == totals.is_empty()
-  claim if result is some(at) {
-    0 <= at < totals.size and every i, total in totals {
-      if i < at { total < totals[at] } else { total <= totals[at] }
-    }
-  }
-
-  totals.find(try totals.max())
-}
-
 fn followed(take history: History, saved: Game?) -> History {
   history.follow(saved)
   history

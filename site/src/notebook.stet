@@ -9,8 +9,8 @@ import ./history { PastGame }
 import ./logbook { Logbook }
 import ./past_games { PastGames }
 import ./past_store
-import ./replay { Replay }
 import ./report { Report }
+import ./score { outcomes_of }
 import ./session
 
 // Scoring twenty games takes a moment, so this is kept from one opening to the next.
@@ -108,7 +108,7 @@ pub view Notebook(on.close) {
 
 // Finding the pattern is the game, so this has no curve, trend or verdict.
 view ThisGame(answers: [Answer]) {
-  live outcomes = answers.map(answer => Replay(answer).outcome())
+  live outcomes = outcomes_of(answers)
 
   if answers.is_empty() {
     <p class="blank">"No towers yet. Each one is written down here when you leave it."</p>

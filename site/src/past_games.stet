@@ -4,7 +4,7 @@ import icons { Icon }
 import extra/data_table
 import ./history { History }
 import ./intuition
-import ./replay { Replay }
+import ./score { first_highest, outcomes_of, total_of }
 
 pub data Line { number: Int, points: Int, verdict: Text, is_highest: Bool }
 pub Line is fields.Fields
@@ -12,11 +12,8 @@ pub Line is fields.Fields
 // The newest is first.
 pub fn lines_of(past: History) -> List<Line> {
   games = past.numbered()
-  totals = games.map(kept => {
-    kept.game.answers().sum(answer => Int(Replay(answer).outcome().points))
-  })
-
-  highest = history.first_highest(totals)
+  totals = games.map(kept => total_of(outcomes_of(kept.game.answers())))
+  highest = first_highest(totals)
   List
     .filled_by(games.size, i => Line {
       number: games[i].number,

@@ -1,14 +1,14 @@
 // A row of ten small towers, each of which fills up with the points that it earned.
 import ./game { Game }
-import ./replay { Replay }
+import ./score { outcomes_of, total_of }
 import ./tower { tower_count }
 
 pub view Progress(game: Game) {
-  live points = game.left_behind().map(answer => Replay(answer).outcome().points)
+  live outcomes = outcomes_of(game.left_behind())
 
   <ol class="progress" aria-label="Your towers">
     for index in 0..tower_count {
-      if @points.get(index) is some(earned) {
+      if @outcomes.get(index)?.points is some(earned) {
         label = "Tower {index + 1}: {earned.with_noun("point", "points")}"
         <li tabindex="0" aria-label={label} data-tip={label}>
           <div style.height="{earned}%"></div>
@@ -18,5 +18,5 @@ pub view Progress(game: Game) {
       }
     }
   </ol>
-  <p class="score">{@points.sum(earned => Int(earned)).with_noun("point", "points")}</p>
+  <p class="score">{total_of(@outcomes).with_noun("point", "points")}</p>
 }

@@ -4,12 +4,12 @@ import ./game { Answer }
 import ./in_view { ScrollIntoView }
 import ./intuition
 import ./logbook { Logbook }
-import ./replay { Outcome, Replay }
+import ./score { outcomes_of, total_of }
 
 // Its children end its panel. The notebook can show one over another, so that one's ids get a
 // prefix.
 pub view Report(answers: [Answer], id_prefix: Literal = "", children: view()) {
-  live outcomes = answers.map(answer => Replay(answer).outcome())
+  live outcomes = outcomes_of(answers)
   live finding = intuition.judge(answers)
   live half = @outcomes.size / 2
 
@@ -47,5 +47,3 @@ pub view Report(answers: [Answer], id_prefix: Literal = "", children: view()) {
     <Logbook outcomes={@outcomes} label="Your ten towers"/>
   </div>
 }
-
-fn total_of(outcomes: [Outcome]) -> Int { outcomes.sum(outcome => outcome.points) }
