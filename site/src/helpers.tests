@@ -4,10 +4,7 @@ import test_tabs { BrowserTab, css, open_blank_tab, wait }
 import ./game { Game }
 import ./history { History }
 
-// These are spelled out apart from the page's own, since players' saves are already under them.
-pub const game_key = "tower-sway"
-pub const history_key = "tower-sway-history"
-pub const tried_key = "tower-sway-tried"
+// Games
 
 // Its towers' periods are 3.8, 4.7, 2.0, 4.2, 3.2, 6.4, 2.8, 5.8, 5.0 and 6.6 seconds. The first is
 // The Needle, which has a 15 m shaft.
@@ -16,6 +13,53 @@ pub fn known_game() -> Game { Game(7) }
 // The known game's link, and one whose game begins with Harbor Blade.
 pub const link_a = "/#towers=7x17"
 pub const link_b = "/#towers=8x18"
+
+// The known game's best cables, and those of a player who thinks in straight lines for five towers.
+pub const best_cables: List<Int> = [36, 55, 10, 44, 25, 102, 19, 84, 62, 108]
+pub const learner: List<Int> = [19, 24, 10, 21, 16, 102, 19, 84, 62, 108]
+
+// Plays the first towers of a game. `meters_for` gives the cable for a tower's period in seconds.
+pub fn played_by(meters_for: fn(F64) -> F64, seed: Int = 7, towers: Int = 10) -> Game {
+  var played = Game(seed)
+  for index in 0..towers {
+    tower = played.towers[index]
+    cable = tower.fit((10.0 * meters_for(tower.seconds())).round().to_int_clamped())
+    played.lock(cable)
+    played.leave()
+  }
+
+  played
+}
+
+// Locks these cables, in tenths of a meter, and leaves each of their towers.
+pub fn played_with(cables: [Int], seed: Int = 7) -> Game {
+  var played = Game(seed)
+  for index, cable in cables {
+    played.lock(played.towers[index].fit(cable))
+    played.leave()
+  }
+
+  played
+}
+
+// The same, but still on the tenth tower, whose cable is locked.
+pub fn nearly_finished(cables: [Int], seed: Int = 7) -> Game {
+  var played = played_with(cables[..9], seed: seed)
+  played.lock(played.towers[9].fit(cables[9]))
+  played
+}
+
+// Opening the page
+
+pub fn open_game(played: Game) -> BrowserTab { open_save(save_text(played)) }
+
+pub fn open_save(text: Str, browser: Str = "tab") -> BrowserTab {
+  tab = open_blank_tab(browser: browser)
+  tab.store(:local, game_key, text)
+  tab.visit("/")
+  tab.set_frame_rate(10)
+  tab
+}
 
 // Starts a link's game in a browser that has never opened the page.
 pub fn start_link(sent: Str) -> BrowserTab {
@@ -27,15 +71,14 @@ pub fn start_link(sent: Str) -> BrowserTab {
   tab
 }
 
-pub fn open_game(played: Game) -> BrowserTab { open_save(save_text(played)) }
-
-pub fn open_save(text: Str, browser: Str = "tab") -> BrowserTab {
-  tab = open_blank_tab(browser: browser)
-  tab.store(:local, game_key, text)
-  tab.visit("/")
-  tab.set_frame_rate(10)
+// Opens the known game's first tower, and locks this many tenths of a meter.
+pub fn lock_first_tower(cable: Int) -> BrowserTab {
+  tab = open_game(known_game())
+  lock_cable(tab, cable)
   tab
 }
+
+// Playing
 
 // Long enough that the next press isn't the second half of a double one.
 pub fn pause() { wait(350ms) }
@@ -80,11 +123,26 @@ pub fn play(tab: BrowserTab, cables: [Int]) {
   }
 }
 
+// Saves a nearly finished game as another tab would, and finishes it in this one.
+pub fn finish(tab: BrowserTab, cables: [Int], seed: Int = 7) {
+  store_game(tab, nearly_finished(cables, seed: seed))
+  leave_tower(tab, is_last: true)
+}
+
 pub fn start_over(tab: BrowserTab) { click_each(tab, "Start over|Yes, start over") }
 
 pub fn forget_past(tab: BrowserTab) {
   click_each(tab, "Notebook|Forget past games|Yes, forget them|Close")
 }
+
+// Reading the page
+
+// How the notebook lists the game of `learner`, when it's the only one.
+pub const learners_line = "Game 1 Highest 733 You caught on at tower 6"
+
+pub const no_room_notice = "Your browser has no room to keep this game in the notebook."
+
+pub const refusal = "These towers have already been played in this browser."
 
 // Opens the notebook, reads its past games and closes it.
 pub fn listed_past(tab: BrowserTab) -> List<Text> {
@@ -94,8 +152,6 @@ pub fn listed_past(tab: BrowserTab) -> List<Text> {
   click(tab, "Close")
   lines
 }
-
-pub const refusal = "These towers have already been played in this browser."
 
 // Opens a link, and says whether its towers are refused.
 pub fn is_refused(tab: BrowserTab, sent: Str) -> Bool {
@@ -121,57 +177,29 @@ pub fn weights_are_still(tab: BrowserTab) -> Bool {
   all > 0 and tab.count(css(straight)) == all
 }
 
-// Opens the known game's first tower, and locks this many tenths of a meter.
-pub fn lock_first_tower(cable: Int) -> BrowserTab {
-  tab = open_game(known_game())
-  lock_cable(tab, cable)
-  tab
+// Storage
+
+// These are spelled out apart from the page's own, since players' saves are already under them.
+pub const game_key = "tower-sway"
+pub const history_key = "tower-sway-history"
+pub const tried_key = "tower-sway-tried"
+
+data Save { game: Game? }
+Save is json.Json
+
+pub fn save_text(played: Game) -> Text { json.encode(Save { game: played }) }
+
+pub fn saved_text(tab: BrowserTab) -> Text {
+  tab.stored(:local, game_key) else panic("nothing is saved")
 }
 
-// Plays the first towers of a game. `meters_for` gives the cable for a tower's period in seconds.
-pub fn played_by(meters_for: fn(F64) -> F64, seed: Int = 7, towers: Int = 10) -> Game {
-  var played = Game(seed)
-  for index in 0..towers {
-    tower = played.towers[index]
-    cable = tower.fit((10.0 * meters_for(tower.seconds())).round().to_int_clamped())
-    played.lock(cable)
-    played.leave()
-  }
-
-  played
+pub fn saved_game(tab: BrowserTab) -> Game {
+  json.try_decode<Save>(saved_text(tab))?.game else panic("no game is saved")
 }
 
-// The known game's best cables, and those of a player who thinks in straight lines for five towers.
-pub const best_cables: List<Int> = [36, 55, 10, 44, 25, 102, 19, 84, 62, 108]
-pub const learner: List<Int> = [19, 24, 10, 21, 16, 102, 19, 84, 62, 108]
-
-// How the notebook lists that player's game, when it's the only one.
-pub const learners_line = "Game 1 Highest 733 You caught on at tower 6"
-
-pub const no_room_notice = "Your browser has no room to keep this game in the notebook."
-
-// Locks these cables, in tenths of a meter, and leaves each of their towers.
-pub fn played_with(cables: [Int], seed: Int = 7) -> Game {
-  var played = Game(seed)
-  for index, cable in cables {
-    played.lock(played.towers[index].fit(cable))
-    played.leave()
-  }
-
-  played
-}
-
-// The same, but still on the tenth tower, whose cable is locked.
-pub fn nearly_finished(cables: [Int], seed: Int = 7) -> Game {
-  var played = played_with(cables[..9], seed: seed)
-  played.lock(played.towers[9].fit(cables[9]))
-  played
-}
-
-// Saves a nearly finished game as another tab would, and finishes it in this one.
-pub fn finish(tab: BrowserTab, cables: [Int], seed: Int = 7) {
-  store_game(tab, nearly_finished(cables, seed: seed))
-  leave_tower(tab, is_last: true)
+pub fn saved_history(tab: BrowserTab) -> History {
+  text = tab.stored(:local, history_key) else return History()
+  json.try_decode<History>(text) else panic("the past games can't be read")
 }
 
 // Saves this as the game in play, as another tab would.
@@ -205,22 +233,4 @@ pub fn fill_storage(tab: BrowserTab, leaving: Int = 0) {
   tab.store(:local, "x", "")
   used = tab.stored_keys(:local).sum(key => Int(key.size) + (tab.stored(:local, key) else "").size)
   tab.store(:local, "x", "x".repeat(5 * 1024 * 1024 - used - leaving))
-}
-
-pub fn saved_history(tab: BrowserTab) -> History {
-  text = tab.stored(:local, history_key) else return History()
-  json.try_decode<History>(text) else panic("the past games can't be read")
-}
-
-data Save { game: Game? }
-Save is json.Json
-
-pub fn save_text(played: Game) -> Text { json.encode(Save { game: played }) }
-
-pub fn saved_text(tab: BrowserTab) -> Text {
-  tab.stored(:local, game_key) else panic("nothing is saved")
-}
-
-pub fn saved_game(tab: BrowserTab) -> Game {
-  json.try_decode<Save>(saved_text(tab))?.game else panic("no game is saved")
 }

@@ -65,7 +65,7 @@ pub view Notebook(on.close) {
     </header>
     <div class="pages">
       if @shown is some(kept) {
-        // An earlier page may have started a past game's towers again.
+        // An older version of the page may have started a past game's towers again.
         if game_store.unfinished?.towers == kept.game.towers {
           <p class="blank" tabindex="-1" autofocus>
             "You’re playing these towers now, so their answers are held back."

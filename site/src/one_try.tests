@@ -82,7 +82,7 @@ test "the sender's own link is refused, even once its game has dropped out of th
   expect is_refused(tab, sent)
 }
 
-test "games that an earlier page saved are refused too, even once they're gone" {
+test "games that an older version saved are refused too, even once they're gone" {
   var in_play = Game(8)
   in_play.lock(30)
   tab = open_game(in_play)
@@ -95,7 +95,7 @@ test "games that an earlier page saved are refused too, even once they're gone" 
   expect is_refused(tab, link_a) and is_refused(tab, link_b)
 }
 
-test "if an earlier page has started a past game's towers again, the notebook holds its answers back" {
+test "if an older version has started a past game's towers again, the notebook holds its answers back" {
   tab = open_game(played_with(learner[..2]))
   store_past(tab, [played_with(best_cables), played_with(best_cables, seed: 8)])
   click_each(tab, "Notebook|Game 1")

@@ -103,7 +103,7 @@ test "a game that was finished before there was a notebook becomes game 1" {
   expect listed_past(tab) == ["Game 1 Highest 1000 You feel the square root"]
 }
 
-test "a game that the old page finishes in another tab is kept before it's replaced" {
+test "a game that an older version finishes in another tab is kept before it's replaced" {
   is_heard = each(false, true)
   tab = open_tab("/")
   store_game(tab, played_with(learner), is_heard: is_heard)
@@ -278,7 +278,7 @@ test "a yes to forgetting doesn't take a game finished meanwhile that's just lik
   click(tab, "Notebook")
   click(tab, "Forget past games")
 
-  // Only an earlier page would start the same towers again.
+  // Only an older version of the page would start the same towers again.
   store_game(other, played_with([]))
   finish(other, best_cables)
   click(tab, "Yes, forget them")
