@@ -1,156 +1,172 @@
 # Match the Tower's Sway
 
-Watch a skyscraper sway, and choose by eye the length of pendulum that would swing in time with it.
+Some skyscrapers carry a heavy pendulum, which soaks up their sway if it swings in time with them. In this game you watch a tower sway, and choose that pendulum's length by eye. It's there to give you a feel for how slowly timing grows with length: a tower that takes twice as long needs four times the cable.
 
-For each of ten invented towers, you watch it rock and then pay out cable: drag the weight, or use the slider or its arrow keys. Once you lock the cable, the storm plays with and without your pendulum, while coffee sloshes on the top floor. You get up to 100 points, for the sway that you cut as a share of what the best cable cuts. At the end, a chart shows whether you've felt how slowly timing grows with length. The game is saved in your browser as you go, and a notebook has your earlier towers and games. A link sends a friend the same ten towers.
+## Run it and play
 
-It's written in Stet, whose pages are experimental, and it has only been tried in Chromium. These commands need Node 22.15 or later, and the tests need Chromium.
+The game is a web page with no server, written in Stet. You need Node 22.15 or later, and Chromium for the tests.
 
-    stet run --watch    # serves the page, and prints its address
+    stet run --watch    # serves the page at http://127.0.0.1:8080
     stet test           # runs the tests, and with --scripts the script in test/ too
     stet prove          # proves the claims
     stet release        # writes the site to site/dist
 
-## Challenging a friend
+Try this in a new private window:
 
-"Challenge a friend" is on the closing screen, and on a past game that's open in the notebook. It copies a link and says so, until that tab copies another game's. If the browser won't copy, it shows the link, already selected. A game that was saved by a page from before there were links has no such button.
+1. Open http://127.0.0.1:8080/#towers=7x17 and press "Start". A tower called The Needle rocks for 12 seconds, or until you press "I’ve got it".
+2. Pay out 3.6 m of cable. You can drag the weight, or use the slider, its arrow keys, or the − and + buttons.
+3. Press "Lock the cable". The storm plays with and without your pendulum, while coffee sloshes on the top floor.
+4. The result is "In perfect step", with 100 points.
 
-The link is the page's address and about 20 characters more, such as `#towers=123456789x93`. It stands for the ten towers and their gusts, and for nothing of how they were played.
-- Whoever opens it is told that a friend sent these towers. Nothing changes until they start, and from there it's an ordinary game. The link then leaves the address, so a reload goes on with that game.
-- If another game is in play, the page says so, and offers to go back to it. Starting on the friend's towers asks before it gives that game up.
-- If the game in play has the link's own towers, the page only offers to go on with it.
-- Otherwise, if this browser has ever locked a cable on those towers, the page says that they've already been played here, and won't start them. It offers the way back to the game in play, or else ten new towers. That goes for the sender too, and it outlasts a reload, "Start over", forgetting past games and dropping out of the notebook.
-- If a link was cut short, or has a wrong digit, a notice above the usual screen says that it doesn't work. That stays until it's dismissed or a new game starts. Anything else after a `#` is ignored.
+A game has ten invented towers. Each earns up to 100 points, for the sway that your cable cuts as a share of what the best cable cuts. At the end, a chart and a verdict show how well you've felt the pattern.
 
-## The notebook
+## The rules, and what is proved
 
-Every screen has a Notebook button. The notebook closes by its button or Escape, and a watch or a storm waits while it's open. If the weight was being dragged, opening it lets go of the weight where it is.
+"Proved" means for every input, and "only tested" means for the cases that were tried. **A rule that isn't called proved here, or checked by the compiler, is only tested.** That includes all that the screen shows, and all saving and loading, with reloads, second tabs and full storage. Proofs about the whole page rest on Stet's model of pages, which is experimental.
 
-**This game** lists and plots the towers that you've left behind, with no curve, trend, formula or verdict. The tower in play stays out until you leave it, even once it's locked. A finished game is no longer in play, so it's only under Past games.
+### The best cable always fits its shaft
 
-**Past games** has the latest 20 games, newest first, with each one's number, points and verdict. The highest total in the list is marked, the earliest on a tie. Choose one to see its chart, verdict and table.
-- A game goes in when you press "See your chart", and one that's given up sooner isn't kept. A finished game that was saved before there was a notebook goes in when the page opens.
-- A past game doesn't show its answers while the same towers are in play, as they can be if an earlier page started them again.
-- They're numbered from 1, and the numbers go on when the oldest drops out. They outlast a reload and "Start over", and all tabs share them.
-- "Forget past games" asks first, and numbering then begins again at 1. It forgets the games that you were asked about, so one that another tab finishes while the question is open stays, as game 1.
-- If the browser has no room for a finished game, the page says so, leaves it off the list and plays on. It tries again at a reload and whenever the notebook is opened, and for the last time when you leave that game's closing screen. Forgetting past games forgets that one too. If the browser refused to save the game itself as well, it only tries when you leave. A reload then goes back to before its end, and it's kept when it's finished again.
+The best cable is the one that swings in time with the tower.
 
-## Catching on
+- It's proved to be the schoolbook length, g·T²/4π², to the nearest 10 cm, and to be longer for a slower tower. It's also proved that the winch can go both shorter and longer, and that the best cable and every locked one leave a meter for the weight above the floor.
+- How well it works is only tested. In every storm that the game can draw, it cuts 66.5% to 73% of the sway and spills no coffee, and no weight on any cable swings into a wall.
+- A cable beside the best can cut a little more, and is still called too short or too long. The tests find that it gains under 0.4 of a percentage point. The most known is 0.388, for 1.5 m in place of 1.6 m in a tower that takes 2.5 s.
+- Those tests cover every storm by adding up what each gust does alone, for all 50 periods that a tower can have. It's proved that storms differ only in their gusts' strengths, but only tested that the gusts' effects add up.
 
-A cable is close if it's from three quarters to four thirds of the best cable, both included. You caught on at the earliest of towers 3 to 7 for which all of these hold:
+### Both replays get the same gusts
+
+- It's proved that at every moment both replays record the same push, from the tower's one list of gusts.
+- A gust's shape, and how the bare tower and the one with your pendulum move, are only tested. The tests compare them with equations solved on paper, and with a separate model.
+
+### The pendulum never swings before the lock
+
+- It's proved that the weight hangs straight unless it's given a locked answer, and that a game only gives out answers that it has locked.
+- The compiler checks that only a locked answer can run a storm, and that a cable can only be locked in the saved game. It also checks that the best cable and a cable's timing are only worked out after a lock, to show, score or judge answers.
+- It's only tested that no screen gives the answer away by other means. Two games whose unanswered towers differ in period and gusts have to look the same, apart from the lean of a tower that's being watched. A tower's number of floors is a loose hint, on purpose.
+
+### A browser gets one try at each tower
+
+Once a game has a locked cable, its towers go on the browser's list of tried ones, where they're known by their ten periods, in order. They stay there after a reload, "Start over", forgetting past games or dropping out of the notebook. A second player at one computer needs a private window or another profile, and clearing the site's data empties the list.
+
+A link to tried towers won't start, even for its sender. The page says that they've already been played, and offers the way back to the game in play, or else ten new towers.
+
+The list has no limit, and 1,000 games take about 32,000 characters. If there's no room for a game, play goes on and nothing is said. That tab still refuses its link, and tries to save the list at each move. After a reload, the link is only refused if the list was saved, or its game is in the notebook or is still the saved game.
+
+- It's proved that no move starts towers on the list that it's given, and that any others start whenever no game is in play. Noting a game on the list is proved to add it just when it has a lock, to add no other, and to take none off.
+- It's only tested that the page notes every game, saves the list and gives it to each move.
+
+### A game is never lost without asking, and a lock never changes
+
+The game is saved in your browser after every move, and all tabs share it. It takes all the room that it needs at its start, so its locks are still saved if storage fills up later.
+
+If the browser refuses a save anyway, the page says so and play goes on. The next move that can be saved brings the earlier ones with it, and until then a reload reopens their towers. If another tab saves a different move first, that move wins. This tab joins it, by its next move at the latest, and loses the moves that it couldn't save.
+
+- It's proved that until a game is over or given up, no move changes its towers or its locked cables, and no new game starts. Giving up is proved to need the player's yes.
+- It's proved that a lock or a giving up does nothing unless the saved game is the one that it names. That it names the game that the player saw is only tested.
+- It's proved that a tab's unsaved moves stand if they passed through the saved game, and give way to it otherwise. That the page applies this before each move, and then saves again, is only tested.
+- The compiler checks that the page writes to storage in just two ways. One is a move. The other saves past games and tried towers, and is proved to leave the game in play alone.
+
+### Starting over brings new towers
+
+- It's proved that a game's towers come from a number, its seed, that's drawn at random from at least a billion, unless the game is started from a link.
+- It's only tested that different seeds give different towers. A new game will usually share a couple of periods with the last one.
+
+### The notebook keeps your towers and games
+
+Every screen has a Notebook button, and "Close" or Escape closes it. A watch or a storm waits while it's open. The cable stays paid out, and a weight that was being dragged is let go where it is.
+
+**This game** lists and plots the towers that you've left behind, with no curve, trend, formula or verdict. The tower in play stays out until you leave it, even once it's locked.
+
+**Past games** has the latest 20, newest first, with each one's number, points and verdict. The highest total is marked, the earliest on a tie. Choose a game to see its chart, verdict and table.
+
+- A game moves from This game to Past games when you press "See your chart". It's kept exactly once, as it was played, and one that's given up sooner isn't kept.
+- Past games outlast a reload and "Start over", and all tabs share them. They're numbered from 1, and the numbers go on when the oldest drops out.
+- "Forget past games" asks first, and numbering then begins again. A game that another tab finishes while the question is open stays, as game 1.
+- Twenty games take about 72,000 characters, and never take the room that a game's locks need. If a finished game doesn't fit, the page says so, leaves it out and plays on. It tries again at a reload, whenever the notebook is opened, and for the last time when you leave the closing screen. Forgetting past games forgets that one too.
+- If the game's own last move couldn't be saved either, the page only tries when you leave. A reload goes back to before the game's end, and it's kept when you finish it again.
+
+These parts of the notebook are proved:
+
+- The compiler checks that nothing in the notebook makes a move, and it's proved that a game's list of towers left behind has just those, with their cables. That the notebook shows no more of the game in play is only tested.
+- Updating the past games from the saved game is proved to add a newly finished game unchanged, and never an unfinished one or the same one twice. It's proved to drop only the oldest, only if there were 20, and to number the games in order. That the page does this on opening and around each move, changes them in no other way but forgetting, and tells one finished game from another, is only tested.
+- Forgetting is proved to need a yes, and to remove just the games that it's given, which the saved game can't bring back. That those are the games that you were asked about is only tested.
+
+### A link gives a friend the same towers
+
+"Challenge a friend" is on the closing screen, and on a past game in the notebook. It copies a link and says so, until that tab copies another game's. If the browser won't copy, it shows the link, already selected. The link is the page's address and about 20 characters more, such as `#towers=123456789x93`.
+
+Whoever opens it is told that a friend sent these towers, and nothing changes until they start. It's then an ordinary game, and the link leaves the address, so a reload goes on with it. If another game is in play, the page offers to go back to it, and asks before giving it up. If the game in play has the link's own towers, the page only offers to go on.
+
+If a link is cut short or has a wrong digit, a notice above the usual screen says so, until it's dismissed or a new game starts. Anything else after a `#` is ignored.
+
+- It's proved that a link says nothing of how its game was played. It depends on the seed alone, which a new game records and no move changes.
+- It's proved that a link adds at most 200 characters to the address, and reads back as that game's very towers and gusts. It reads as broken if only the start of that part is left. A friend's game is proved to have the towers of the link that the page read.
+- Reading the address bar, copying the right game's link and catching a wrong digit are only tested. So is that the same cables earn the same points in a friend's browser.
+- A link only lasts as long as towers are drawn in the same way, so a test fails if one known seed's towers change.
+
+### The verdict says where you caught on
+
+The verdict comes from a median fit, so that one wild guess doesn't decide it. It leaves out a cable at either stop of the winch if the other answers point beyond that stop, unless most of the ten are at a stop.
+
+A cable is close if it's from three quarters to four thirds of the best, both included. You caught on at the earliest of towers 3 to 7 for which all of these hold:
+
 - Its cable is close, and at most one later cable isn't.
 - More than half of the cables before it aren't close.
 - The "you gave it" figure, from its cable and the later ones alone, shows at least 3.0×.
 
-The verdict then names that tower, and the figure and the chart's trend come from those cables alone. If one of the later cables isn't close, the verdict's sentence names its tower as the exception. The earlier dots are hollow squares. Points don't depend on it.
+The verdict then names that tower, and any later one that wasn't close. The figure and the chart's trend come from that tower on, and the earlier dots are hollow squares. Points don't depend on it.
 
-## Double and late presses
+The bounds of "close" are proved. The search is proved to find the earliest tower that passes the code's test, and none if every cable was close or the last two weren't. It's also proved that every cable from the named tower on is close, apart from the named exception, which isn't. That the code's test is the rule above, and that the verdict has the tower that was found, are only tested, against a separate model that shares the code for the figure.
 
-- When a press changes the screen, or opens or closes a dialog, its second half does nothing for a third of a second. That's a click or tap within 40 pixels of the first, or Enter or Space after Enter or Space with no other key between.
-- For 0.7 s after a watch runs out, a press where "I’ve got it" was does nothing. When a watch or a storm runs out, the buttons at the foot of the panel take no presses for that long either.
-- Other quick presses all count, such as those on "Shorter", "Longer" and the arrow keys.
+### Presses, speeds and small windows
+
+- When a press changes the screen, or opens or closes a dialog, its second half does nothing for a third of a second. That's a click or tap within 40 pixels of the first, or Enter or Space after Enter or Space with no other key between. A held Enter takes one step.
+- For 0.7 s after a watch or a storm runs out, the buttons at the foot of the panel take no presses, and Enter on the slider doesn't lock. After a watch, a press where "I’ve got it" was does nothing for that long either.
+- Other quick presses all count, such as those on the − and + buttons and the arrow keys.
+- Only the finger that took the weight moves it. Moving the weight during a watch ends the watch, once it's let go.
+- A tower is watched at its true speed, and its storm plays at the speed that the page states.
+- In a short window, the watch, the storm, the result and the chart each open on what they're about, even if that leaves their button out of view. That holds after a reload or Back too.
+
+It's proved that a storm's stated speed is two to five times the true one, and that the earliest highest of a list of totals is the one picked. The points and totals themselves, the coffee and the chart are only tested.
+
+### Games from older versions still open
+
+- A finished game that was saved before there was a notebook goes into it when the page opens. One that was saved before there were links has no "Challenge a friend".
+- An older version's games only count as tried if they're in the notebook or are the saved game. A tab that still runs such a version refuses no link. If it starts a past game's towers again, the notebook holds back that game's answers while they're in play.
 
 ## Limits
 
-- **One try is per browser.** A second player at one computer needs a private window or another profile. Clearing the site's data forgets which towers have been played.
-- **Played towers are remembered while there's room.** There's no limit on how many, and 1,000 games take about 32,000 characters. If the browser has no room for one, play goes on, and nothing is said. The tab tries again at each move, and refuses that link meanwhile. After a reload, it's only refused if it was saved, or its game is in the notebook or is still the saved game.
-- **Of an earlier page's games, it only knows those that it finds,** in the notebook or in play. A tab that still runs an earlier page refuses no link.
-- **A lock may not outlast a browser that's killed.** Killing it just after a result reopens that tower, with its answer already seen. It can lose the last minute of the notebook and of the played towers too.
-- **Play goes on if the browser refuses to save a lock.** The page says so, and a reload reopens that tower until the lock has been saved, which it is with the next move that can be. If another tab saves a different move first, the saved game wins. This tab then joins it, by its next move at the latest, and loses the moves that it couldn't save.
-- **"Best" means the cable that swings in time.** In some storms a cable beside it cuts a little more of the sway, by under 0.4 of a percentage point, and the page still calls that one too short or too long.
-- **The answers are only kept off the page.** Each tower's period is in the saved game, where the browser's developer tools can read it. A link's towers can be worked out from its number too.
-
-## The rules that it keeps
-
-"Proved" means for every input, and "only tested" means for the cases that were tried. Two gaps apply to all of these rules:
-- **What's on the screen is only tested,** since no proof says what a page draws. Proofs about the whole page rest on Stet's experimental model of pages.
-- **Saving and loading are only tested,** and so are reloads, second tabs and full storage. The limits above say when a browser can lose a save.
-
-**The best cable is worked out for each tower, and always fits inside its shaft.**
-- Proved: it's the schoolbook length, g·T²/4π², to the nearest 10 cm, and a slower tower always gets a longer one. The winch can go both shorter and longer. The best cable and every locked cable leave a meter above the floor for the weight.
-- Only tested: that it calms the storm as well as any cable, or very nearly. In every storm that the game can draw:
-  - the best cable cuts 66.5% to 73% of the sway, and spills no coffee;
-  - no other cable cuts 0.4 of a percentage point more. The worst case known is 0.388, for 1.5 m in place of 1.6 m in a tower that takes 2.5 s;
-  - no weight swings into a wall.
-- The tests cover every storm by adding up what each gust does alone, for all 50 periods. It's proved that storms differ only in their gusts' strengths. That the gusts' effects add up is only tested.
-
-**Both replays get the identical list of gusts.**
-- Proved: at every moment of a storm, both replays record the same push, from the tower's one list of gusts.
-- Only tested: the shape of a gust, and that the towers move as that push says they should, one bare and one on the locked cable. The tests compare them with the equations solved on paper, and with a separate model.
-
-**The pendulum never swings before the answer is locked, so it can't be tuned by trial.**
-- Proved: the weight's angle is zero unless it's given a locked answer, and a game only gives out answers that it has locked.
-- Checked by the compiler: only a locked answer can run a storm, and a cable can only be locked in the saved game. The formulas for the best cable and for a cable's timing are only used after a lock, to show, score or judge answers.
-- Only tested: that no screen gives the answer away by other means. Two games that differ only in their unanswered towers' periods and gusts have to show the same page, apart from the lean of a tower that's being watched. A tower's number of floors is a loose hint, on purpose.
-
-**Within the limits above, a browser gets one try at each tower, and the notebook never shows the answers to the game in play.**
-- Proved: no move starts towers that are on the list of tried ones that it's given, and any others start whenever no game is in play. A game with a lock is on the list once the list has been shown it. No other game gets on, and nothing takes one off.
-- Only tested: that the page shows the list every game, saves it and gives it to each move, and that the notebook holds back a past game whose towers are in play.
-- Towers are known by their ten periods, in order. A list that can't be read is set aside under `tower-sway-tried.unread`, and begins again from the notebook and the saved game.
-
-**A game in play is never lost without asking, and a locked cable is never changed.**
-- Proved: until a game is over or given up, no move changes its towers, or changes or takes back a locked cable. A new game only starts if none is in play.
-- Proved: the page only gives a game up after the player has said yes. A move that locks a cable or gives up says which game it's for, and does nothing if the saved game is another.
-- Proved: a tab's unsaved moves stand if the saved game is one that they passed through, and otherwise give way to it. That the page asks this before each move, and then saves again, is only tested.
-- Checked by the compiler: only two functions write to storage. One saves a move, and the other, which saves past games and played towers, is proved to leave the game in play alone.
-- Only tested: that a move is for the game that the player saw, and that a reload or an out-of-date tab doesn't reopen an answer. So is that a game takes all its room at the start, so that its locks are still saved if storage fills up later.
-
-**If the browser has room, each finished game is in the notebook exactly once, as it was played, until it drops out as the oldest or the player agrees to forget it.**
-- Proved, of the list of past games: a game that it's shown in play, and then finished, is added unchanged. Showing it that game again, or an unfinished one, adds nothing. Adding a game drops only the oldest, and only if there were 20. Games are numbered in order.
-- Proved: "Forget past games" only acts after the player has said yes. It removes just the games that it's given, and showing the list the saved game again doesn't bring one back.
-- Only tested: that the page shows the list the saved game, on opening and around each move, and changes the list in no other way. So is that the list tells one finished game from another, and that forgetting is given the games that the player was asked about.
-- Only tested: that past games leave room for a game's locks. Twenty of them take about 72,000 characters.
-- If two tabs make different changes to the past games within a few milliseconds, one can be lost. Past games that can't be read are set aside under `tower-sway-history.unread`, and the list starts afresh without saying so.
-
-**Using the notebook never changes the game in play, and "This game" tells nothing about a tower that hasn't been left.**
-- Checked by the compiler: nothing in the notebook makes a move.
-- Proved: a game's list of the towers left behind has just those towers, with their cables.
-- Only tested: that the notebook shows nothing else of the game in play, that a watch and a storm wait for it, and that a cable stays paid out.
-
-**Everyone who plays from one link gets the sender's towers and storms, and a link carries nothing of how the sender played.**
-- Proved: a new game records its seed, the number that its towers are drawn from, and no move changes that. Its link depends on the seed alone.
-- Proved: a link is at most 200 characters beyond the page's address, and reads back as that game's very towers and gusts. If that part is cut short, and any of it is left, it reads as broken.
-- Proved: a friend's game has the towers of the link that the page read. Like any new game, it can't replace a game in play without a yes.
-- Only tested: reading the link from the address bar, copying it, that each button has the right game, and that one wrong digit breaks a link. So is that the same cables earn the same points in another browser, and only Chromium has been tried.
-- A link only lasts as long as towers are drawn in the same way. A test fails if one known seed's towers change.
-
-**Starting over brings new towers.**
-- Proved: unless a game is started from a link, its towers come from a seed that's drawn at random from at least a billion.
-- Only tested: that different seeds give different towers. There are only 50 periods, so a new game will usually have a couple that the last game had.
-
-**A player who catches on is told at which tower.**
-- Proved: "close" has the bounds above. The search finds the earliest of towers 3 to 7 that passes the code's test, and finds none if every cable was close or the last two weren't.
-- Proved: if a verdict has such a tower, every cable from there on is close, apart from its one exception, which isn't.
-- Only tested: that the code's test is the rule above, and that the verdict has the tower that the search found. The tests use a separate model, which shares the code for the figure.
-
-**Points, speeds and controls.**
-- Proved: of a list of totals, the earliest highest is the one picked. The speed that's stated for a storm is two to five times the true one.
-- Only tested: the points and their totals, the coffee, the chart and its verdict, and these:
-  - A storm plays at its stated speed, and a tower is watched at its true speed.
-  - One press takes one step, and a double or late press doesn't change or lock a cable, as described above.
-  - In a short window, the watch, the storm, the result and the chart each open on what they're about, even if that leaves their button out of view. That holds after a reload or Back too.
-  - Only the finger that took the weight moves it. Moving the weight during a watch ends the watch, once it's let go.
-
-## What's simplified
-
-- The tower has one way of swaying, and the pendulum's swings are treated as small. The weight is 4% of the moving mass, and the tower with no pendulum has that mass bolted down.
-- The bending and the sloshing are greatly exaggerated. The gusts come almost in step with the tower, which is the worst case for it.
-- A tower is watched at its true speed, but its storm is shown two to five times faster, as the page says.
-- The verdict comes from a median fit, so that one wild guess doesn't decide it. It leaves out a cable at either stop of the winch if the other answers point beyond that stop, unless most of the ten are at a stop. So someone with the right curve, but four times too much cable, is still told that they have the wrong curve.
+- The page has only been tried in Chromium.
+- The physics is simplified. A tower has one way of swaying, and the pendulum's swings are treated as small. The weight is 4% of the moving mass, and is bolted down in the bare tower. The bending and sloshing are greatly exaggerated, and the gusts come almost in step with the tower, which is its worst case.
+- The answers are only kept off the screen. The developer tools can read each tower's period in the saved game, and a link's towers can be worked out from its number.
+- The figure under "You caught on" has no upper limit. And because of the winch's stops, someone with the right curve but four times too much cable is told that they have the wrong curve.
+- On a result that's left open, the best pendulum slowly drifts out of step, since cables come in steps of 10 cm.
+- One dot on the chart can hide another's number, and the page has no styles for high-contrast colors.
+- "Start over" on the closing screen warns of a loss, though the game stays in the notebook.
+- A browser that's killed can lose its last minute of saves, and so reopen a tower whose answer was seen. If two tabs change the past games within a few milliseconds, one change can be lost.
+- With storage full from the start, a reload loses a friend's game and its link. On a phone, the notice about saving can cover a button.
+- Past games or tried towers that can't be read are set aside without a word, under `tower-sway-history.unread` or `tower-sway-tried.unread`. The past games then start afresh, and the tried towers begin again from the notebook and the saved game.
+- A tab that's been open since before there were links can take "Challenge a friend" from past games.
 
 ## The code
 
-It's all in site/src.
+It's all in site/src, and the page begins in app.stet.
 
 | Part | Files |
 |-|-|
-| Rules, with no vars or views | `timing`, `wind`, `tower`, `game`, `moves`, `motion`, `replay`, `pose`, `intuition`, `history`, `tried`, `trail`, `link` |
-| State | `session`, `address`, `stopwatch`, `grace`, `presses` |
+| Rules, with no vars or views | `timing`, `wind`, `tower`, `game`, `moves`, `motion`, `replay`, `score`, `pose`, `intuition`, `history`, `tried`, `trail`, `link` |
+| Saving | `session`, which saves `game_store`, `past_store` and `tried_store` in order, and `shared_room` |
+| Other state | `address`, `stopwatch`, `presses` |
 | Screens | `app`, `welcome`, `invitation`, `tuning`, `storm`, `result`, `report`, `notebook`, with `past_games`, `challenge`, `broken_link`, `heading`, `progress`, `aside`, `logbook` and `in_view` |
 | Drawings | `scenery`, `architecture`, `building`, `shaft`, `mug`, `sway_trace`, `chart` |
 
-Most tests are beside the file that they test. one_try.tests looks for a second try at a tower, and one_step.tests presses buttons twice on every screen. refused_saves.tests mixes two tabs with full storage. secrets.tests looks for what the page gives away in its words and in a list of attributes, and test/attributes.sh fails if the markup sets one that isn't on that list. model.tests has the separate model, and every_storm.tests has the search of all the gusts' strengths.
+Most tests are beside the file that they test, and share helpers.tests. These are the others:
 
-The page uses Stet's look, icons, dialog, toasts, tooltips and data table. It leaves out widgets/shortcuts, since its only keys are those of its own buttons and slider, and widgets/tabs, since the notebook's two parts fit on one page. What it says about a link isn't a toast: on a phone that would cover the next button, and "copied" mustn't linger over another game or a later refusal. It leaves out extra/code_view, since a link that couldn't be copied only needs a field, and not a second copy button. Stet has no part for charts here, so those are plain SVG.
+- one_try.tests looks for a second try at a tower.
+- refused_saves.tests has everything about full storage, and old_saves.tests keeps the saved text from changing.
+- secrets.tests looks for what the page gives away in its words and in a list of attributes. test/attributes.sh fails if the markup sets one that isn't on that list.
+- model.tests has the separate model of a storm, and every_storm.tests has the search of all the gusts' strengths.
+
+The page uses Stet's look, icons, dialog, toasts, tooltips and data table. It leaves out widgets/shortcuts, since its only keys are those of its own buttons and slider, and widgets/tabs, since the notebook fits on one page. What it says about a link isn't a toast, which would cover a button on a phone and could linger over another game. It leaves out extra/code_view, since a link that couldn't be copied needs no second copy button. Stet has no part for charts here, so those are plain SVG.
 
 Stet puts back the old scroll position after a reload or Back, and has no setting to stop that. So `in_view` sends the window a wheel event, which does stop it. That's the page's only use of the browser's Navigation port.
